@@ -1,0 +1,129 @@
+// A play: its roles, its scenes, the cuts that the player has made, and what those cuts do to the
+// running time and to the plot. Roles and scenes are known by their positions in the play.
+
+// The stage is dark for this long between one scene and the next.
+pub const blackout_minutes = 2
+
+// The search for a casting takes time in proportion to 3 to the power of the number of roles.
+pub const max_roles = 12
+
+pub type Minutes = Int where 1 <= it <= 60
+pub type Appeal = Int where 1 <= it <= 5
+pub type Genre = comedy | tragedy | mystery | adventure
+pub type Style = comic | serious
+
+// `dressing` is how long the costume takes to put on.
+pub data Role { name: Text, style: Style, costume: Text, dressing: Minutes }
+
+pub data Scene {
+  action: Text,
+  fact: Text,  // What the audience learns here, worded to follow "nobody told us that".
+  roles: List<Size>,
+  needs: List<Size>,  // The earlier scenes whose facts this one relies on.
+  minutes: Minutes,
+  appeal: Appeal,
+  is_cut: Bool = false,
+}
+
+pub type Play {
+  pub readonly title: Text,
+  pub readonly genre: Genre,
+  pub readonly roles: List<Role>,
+  pub readonly scenes: List<Scene>,
+}
+  claim @roles.size <= max_roles and @scenes.size > 0
+  claim every scene in @scenes { scene.roles.all(role => role < @roles.size) }
+  claim every at, scene in @scenes { scene.needs.all(need => need < at) }
+
+pub fn Play.new(
+  title: Str,
+  genre: Genre,
+  take roles: List<Role>,
+  take scenes: List<Scene>,
+) -> Play {
+  if roles.size > max_roles or scenes.is_empty() { panic("a play is the wrong size") }
+  for at, scene in scenes {
+    if not scene.roles.all(role => role < roles.size) { panic("a scene has an unknown role") }
+    if not scene.needs.all(need => need < at) { panic("a scene needs one that isn't earlier") }
+  }
+
+  Play { title, genre, roles, scenes }
+}
+
+// The scene at `scene` is played, but the one at `missing`, which it relies on, isn't.
+pub data Hole { scene: Size, missing: Size }
+
+pub fn Play.set_cut(edit self, scene: Size, is_cut: Bool) {
+  require scene < @scenes.size
+
+  @scenes[scene].is_cut = is_cut
+}
+
+// Returns the positions of the scenes that will be played.
+pub fn Play.kept_scenes(self) -> List<Size> {
+  var kept = List<Size>()
+  for at, scene in @scenes {
+    if not scene.is_cut { kept.push(at) }
+  }
+
+  kept
+}
+
+pub fn Play.running_minutes(self) -> Int {
+  kept = @scenes.filter(scene => not scene.is_cut)
+  kept.sum(scene => Int(scene.minutes)) + blackout_minutes * max(kept.size - 1, 0)
+}
+
+// This is 0 for a role whose scenes have all been cut.
+pub fn Play.minutes_on_stage(self, role: Size) -> Int {
+  @scenes.sum(scene => if not scene.is_cut and scene.roles.has(role) { scene.minutes } else { 0 })
+}
+
+// The scenes that are played in between, with a blackout before each, and one more after the last.
+pub spec fn time_offstage(play: Play, earlier: Int, later: Int) -> Int {
+  if not 0 <= earlier < later < play.scenes.size { return 0 }
+  between = play.scenes[earlier + 1..later]
+  between.sum(scene => if scene.is_cut { 0 } else { 2 + scene.minutes }) + 2
+}
+
+// Returns the time from the end of one scene to the start of a later one.
+pub fn Play.minutes_between(self, earlier: Size, later: Size) -> Int {
+  require earlier < later < @scenes.size
+  claim result == time_offstage(self, earlier, later)
+
+  var minutes = blackout_minutes
+  for scene in @scenes[earlier + 1..later] {
+    if not scene.is_cut { minutes += scene.minutes + blackout_minutes }
+  }
+
+  minutes
+}
+
+pub spec fn is_hole(play: Play, scene: Int, missing: Int) -> Bool {
+  0 <= missing < scene < play.scenes.size
+    and play.scenes[missing].is_cut
+    and not play.scenes[scene].is_cut
+    and play.scenes[scene].needs.has(missing)
+}
+
+pub fn Play.holes(self) -> List<Hole> {
+  claim every hole in result { is_hole(self, hole.scene, hole.missing) }
+  claim every scene in 0..@scenes.size {
+    every missing in 0..scene {
+      if is_hole(self, scene, missing) { result.has(Hole { scene, missing }) }
+    }
+  }
+
+  // A play that's performed as it was written has no holes.
+  claim if @scenes.all(scene => not scene.is_cut) { result.is_empty() }
+
+  var holes = List<Hole>()
+  for at, scene in @scenes {
+    if scene.is_cut { continue }
+    for need in scene.needs {
+      if @scenes[need].is_cut { holes.push(Hole { scene: at, missing: need }) }
+    }
+  }
+
+  holes
+}
