@@ -74,22 +74,28 @@ pub fn Play.running_minutes(self) -> Int {
   kept.sum(scene => Int(scene.minutes)) + blackout_minutes * max(kept.size - 1, 0)
 }
 
+pub fn Play.has_on_stage(self, role: Size, scene: Size) -> Bool {
+  require scene < @scenes.size
+
+  not @scenes[scene].is_cut and @scenes[scene].roles.has(role)
+}
+
 // This is 0 for a role whose scenes have all been cut.
 pub fn Play.minutes_on_stage(self, role: Size) -> Int {
   @scenes.sum(scene => if not scene.is_cut and scene.roles.has(role) { scene.minutes } else { 0 })
 }
 
 // The scenes that are played in between, with a blackout before each, and one more after the last.
-pub spec fn time_offstage(play: Play, earlier: Int, later: Int) -> Int {
-  if not 0 <= earlier < later < play.scenes.size { return 0 }
-  between = play.scenes[earlier + 1..later]
+pub spec fn Play.time_offstage(self, earlier: Int, later: Int) -> Int {
+  if not 0 <= earlier < later < @scenes.size { return 0 }
+  between = @scenes[earlier + 1..later]
   between.sum(scene => if scene.is_cut { 0 } else { 2 + scene.minutes }) + 2
 }
 
 // Returns the time from the end of one scene to the start of a later one.
 pub fn Play.minutes_between(self, earlier: Size, later: Size) -> Int {
   require earlier < later < @scenes.size
-  claim result == time_offstage(self, earlier, later)
+  claim result == @time_offstage(earlier, later)
 
   var minutes = blackout_minutes
   for scene in @scenes[earlier + 1..later] {

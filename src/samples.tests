@@ -1,5 +1,6 @@
 // Small plays for the tests of several modules.
 import ./play { Minutes, Play, Role, Scene }
+import ./production { Actor }
 
 pub fn role(name: Str, dressing: Minutes) -> Role {
   Role { name, style: :serious, costume: "a coat", dressing }
@@ -33,4 +34,8 @@ pub fn haunting() -> Play {
 pub fn with_cuts(take play: Play, cuts: [Size]) -> Play {
   for at in cuts { play.set_cut(at, true) }
   play
+}
+
+pub fn average_actors(count: Size) -> List<Actor> {
+  List.filled_by(count, at => Actor { name: "Actor {at + 1}", comic: 3, serious: 3 })
 }

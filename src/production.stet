@@ -1,0 +1,135 @@
+// A play with its cast. This module holds the rules of casting: a Production can only be made here,
+// and only from a casting that keeps all of them.
+import ./play { Play, Style }
+
+pub type Skill = Int where 1 <= it <= 5
+
+pub data Actor { name: Text, comic: Skill, serious: Skill }
+
+pub fn Actor.skill(self, style: Style) -> Skill {
+  match style {
+    :comic => @comic
+    :serious => @serious
+  }
+}
+
+// `actor_of` has a position in `actors` for each of the play's roles, or none if nobody plays it.
+pub type Production {
+  pub readonly play: Play,
+  pub readonly actors: List<Actor>,
+  pub readonly actor_of: List<Size?>,
+}
+  claim @actor_of.size == @play.roles.size
+  claim is_fully_cast(@play, @actors.size, @actor_of)
+  claim nobody_meets_themselves(@play, @actor_of)
+  claim every_change_fits(@play, @actor_of)
+
+spec fn is_on_stage(play: Play, role: Int, scene: Int) -> Bool {
+  0 <= scene < play.scenes.size
+    and not play.scenes[scene].is_cut
+    and any other in play.scenes[scene].roles { other == role }
+}
+
+spec fn is_fully_cast(play: Play, actor_count: Int, actor_of: [Size?]) -> Bool {
+  every role, actor in actor_of {
+    every scene in 0..play.scenes.size {
+      if is_on_stage(play, role, scene) { actor is some(at) and at < actor_count }
+    }
+  }
+}
+
+spec fn are_doubled(actor_of: [Size?], first: Int, second: Int) -> Bool {
+  0 <= first < actor_of.size
+    and 0 <= second < actor_of.size
+    and first != second
+    and actor_of[first] == actor_of[second]
+}
+
+spec fn nobody_meets_themselves(play: Play, actor_of: [Size?]) -> Bool {
+  every first in 0..play.roles.size {
+    every second in 0..play.roles.size {
+      every scene in 0..play.scenes.size {
+        if is_on_stage(play, first, scene) and is_on_stage(play, second, scene) {
+          not are_doubled(actor_of, first, second)
+        }
+      }
+    }
+  }
+}
+
+spec fn every_change_fits(play: Play, actor_of: [Size?]) -> Bool {
+  every from in 0..play.roles.size {
+    every to in 0..play.roles.size {
+      if are_doubled(actor_of, from, to) { has_time_to_change(play, from, to) }
+    }
+  }
+}
+
+spec fn has_time_to_change(play: Play, from: Int, to: Int) -> Bool {
+  0 <= to < play.roles.size and every entrance in 0..play.scenes.size {
+    every exit in 0..entrance {
+      if is_on_stage(play, from, exit) and is_on_stage(play, to, entrance) {
+        play.time_offstage(exit, entrance) >= play.roles[to].dressing
+      }
+    }
+  }
+}
+
+// Why an actor who plays one role can't go on to play another.
+pub type Clash = same_scene(Size) | too_quick(exit: Size, entrance: Size)
+
+// This only looks at changes from the first role into the second.
+pub fn find_clash(play: Play, from: Size, to: Size) -> Clash? {
+  require to < play.roles.size
+  claim (result is none) == (not ever_meet(play, from, to) and has_time_to_change(play, from, to))
+
+  for at in 0..play.scenes.size {
+    if play.has_on_stage(from, at) and play.has_on_stage(to, at) { return :same_scene(at) }
+  }
+
+  for entrance in 0..play.scenes.size {
+    for exit in 0..entrance {
+      is_change = play.has_on_stage(from, exit) and play.has_on_stage(to, entrance)
+      if is_change and play.minutes_between(exit, entrance) < play.roles[to].dressing {
+        return :too_quick(exit, entrance)
+      }
+    }
+  }
+
+  none
+}
+
+spec fn ever_meet(play: Play, first: Int, second: Int) -> Bool {
+  any scene in 0..play.scenes.size {
+    is_on_stage(play, first, scene) and is_on_stage(play, second, scene)
+  }
+}
+
+// Returns none if the casting breaks a rule.
+pub fn Production.of(play: Play, actors: [Actor], actor_of: [Size?]) -> Production? {
+  claim (result is not none)
+    == (actor_of.size == play.roles.size
+      and is_fully_cast(play, actors.size, actor_of)
+      and nobody_meets_themselves(play, actor_of)
+      and every_change_fits(play, actor_of))
+  claim if result is some(made) {
+    made.play == play and made.actors == actors and made.actor_of == actor_of
+  }
+
+  if actor_of.size != play.roles.size { return none }
+  for role, actor in actor_of {
+    has_actor = actor is some(at) and at < actors.size
+    for scene in 0..play.scenes.size {
+      if play.has_on_stage(role, scene) and not has_actor { return none }
+    }
+  }
+
+  for from in 0..actor_of.size {
+    for to in 0..actor_of.size {
+      is_doubled = from != to and actor_of[from] == actor_of[to]
+      if is_doubled and find_clash(play, from, to) is not none { return none }
+    }
+  }
+
+  Production { play, actors: copy actors, actor_of: copy actor_of }
+}
