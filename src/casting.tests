@@ -1,0 +1,99 @@
+import random
+import ./play { Role }
+import ./samples { average_actors, haunting, role, scene, with_cuts }
+
+test "a role is doubled when it has to be, and a cut can undo that or help" {
+  expect cast(haunting(), average_actors(2)) is some(made) and made.actor_of[0] == made.actor_of[2]
+  expect cast(with_cuts(haunting(), [1]), average_actors(2)) is none
+  expect fewest_actors(with_cuts(haunting(), [1])) == 3
+  expect fewest_actors(with_cuts(haunting(), [0, 2])) == 1
+  expect cast(haunting(), []) is none
+}
+
+test "roles go to the actors who suit them" {
+  roles = [Role { ..role("Fool", 1), style: :comic }, role("King", 1)]
+  tragedian = Actor { name: "Ada", comic: 1, serious: 5 }
+  clown = Actor { name: "Bo", comic: 5, serious: 1 }
+  made = cast(Play("Lear", :tragedy, roles, [scene([0, 1], 10)]), [tragedian, clown])
+  expect made?.actor_of == [1, 0]
+}
+
+test "nobody doubles while an equally good actor is idle" {
+  expect cast(haunting(), average_actors(3)) is some(made) and made.actor_of[0] != made.actor_of[2]
+}
+
+fn small_play(edit rng: random.Rng) -> Play {
+  var roles = List<Role>(), scenes = List<play.Scene>()
+  for _ in 0..5 {
+    roles.push(Role {
+      ..role("Role", rng.between(1, 12)),
+      style: if rng.chance(0.5) { :comic } else { :serious },
+    })
+  }
+
+  for _ in 0..rng.between(1, 7) {
+    on_stage = rng.sample<Size>([0, 1, 2, 3, 4], rng.between(1, 3))
+    scenes.push(play.Scene { ..scene(on_stage, rng.between(1, 8)), is_cut: rng.chance(0.25) })
+  }
+
+  Play("Small", :comedy, roles, scenes)
+}
+
+// A model that runs the show by the clock, and remembers what each actor last wore and until when.
+fn survives_the_night(play: Play, actor_of: [Int]) -> Bool {
+  var clock = 0, last_worn = Map<Int, (Size, Int)>()
+  for scene in play.scenes.filter(scene => not scene.is_cut) {
+    for role in scene.roles {
+      if last_worn.get(actor_of[role]) is some((worn, until)) and worn != role {
+        if until + play.roles[role].dressing > clock { return false }
+      }
+
+      last_worn[actor_of[role]] = (role, clock + scene.minutes)
+    }
+
+    clock += scene.minutes + 2
+  }
+
+  true
+}
+
+fn model_merit(play: Play, actors: [Actor], actor_of: [Int]) -> Int {
+  var merit = 0, seen = Set<Size>()
+  for scene in play.scenes.filter(scene => not scene.is_cut) {
+    for role in scene.roles {
+      actor = actors[actor_of[role]]
+      merit += scene.minutes
+        * if play.roles[role].style is :comic { actor.comic } else { actor.serious }
+      if not seen.has(role) {
+        merit -= 25 * seen.count(other => actor_of[other] == actor_of[role])
+      }
+
+      seen.add(role)
+    }
+  }
+
+  merit
+}
+
+test "the search agrees with trying every casting on the night" {
+  for seed in 0..400 {
+    var rng = random.new(seed)
+    play = small_play(edit rng)
+    var actors = List<Actor>()
+    for count in 1..=4 {
+      actors.push(Actor { name: "Actor", comic: rng.between(1, 5), serious: rng.between(1, 5) })
+      castings =
+        List.filled_by(count.pow(5), n => List.filled_by(5, at => n / count.pow(at) % count))
+      working = castings.filter(casting => survives_the_night(play, casting))
+      found = cast(play, actors)
+      expect (found is none) == working.is_empty()
+      expect (fewest_actors(play) > count) == working.is_empty()
+
+      made = found else continue
+      chosen = made.actor_of.map(actor => Int(actor else 0))  // The model ignores cut roles.
+      expect working.has(chosen)
+      best = working.map(casting => model_merit(play, actors, casting)).max()
+      expect best == model_merit(play, actors, chosen)
+    }
+  }
+}
