@@ -1,0 +1,107 @@
+// What a critic makes of a performance, and what the box office takes.
+import ./play { Hole, Play, is_hole }
+import ./production { Production }
+
+pub const ticket_price = 3
+
+// A review is out of 100 points, of which the acting gets up to 40.
+const script_points = 60
+const points_per_skill = 8
+const no_ending_penalty = 15
+
+// Percentages of the audience who ask for their money back.
+const refunds_per_hole = 12
+const refunds_per_missing_minute = 2
+pub const full_evening_minutes = 60
+
+pub type Stars = Int where 1 <= it <= 5
+
+pub table Critic | hole_penalty: Int {
+  kindly         | 6
+  fair           | 11
+  savage         | 18
+}
+
+table stars_for(points: Int) -> Stars {
+  ..=41   => 1
+  42..=55 => 2
+  56..=72 => 3
+  73..=87 => 4
+  else    => 5
+}
+
+pub data Review {
+  holes: List<Hole>,
+  has_ending: Bool,
+  minutes: Int,
+  kept_percent: Int,   // How much of the script's appeal survived the cuts.
+  acting_tenths: Int,  // The average skill on show, from 10 to 50.
+  stars: Stars,
+}
+
+fn kept_percent(play: Play) -> Int {
+  kept = play.scenes.sum(scene => if scene.is_cut { 0 } else { Int(scene.appeal) })
+  100 * kept / play.scenes.sum(scene => Int(scene.appeal))
+}
+
+fn acting_tenths(show: Production) -> Int {
+  var skill_minutes = 0, minutes = 0
+  for role, cast_as in show.actor_of {
+    actor = cast_as else continue
+    on_stage = show.play.minutes_on_stage(role)
+    skill_minutes += on_stage * show.actors[actor].skill(show.play.roles[role].style)
+    minutes += on_stage
+  }
+
+  10 * skill_minutes / minutes
+}
+
+// Somebody has to be on stage in at least one scene.
+pub fn review(show: Production, critic: Critic) -> Review {
+  claim every hole in result.holes { is_hole(show.play, hole.scene, hole.missing) }
+  claim every scene in 0..show.play.scenes.size {
+    every missing in 0..scene {
+      if is_hole(show.play, scene, missing) { result.holes.has(Hole { scene, missing }) }
+    }
+  }
+
+  holes = show.play.holes()
+  has_ending = not show.play.scenes[show.play.scenes.size - 1].is_cut
+  kept = kept_percent(show.play)
+  acting = acting_tenths(show)
+  var points = script_points * kept / 100 + points_per_skill * acting / 10
+  points -= critic.hole_penalty * holes.size
+  if not has_ending { points -= no_ending_penalty }
+
+  Review {
+    holes,
+    has_ending,
+    minutes: show.play.running_minutes(),
+    kept_percent: kept,
+    acting_tenths: acting,
+    stars: stars_for(points),
+  }
+}
+
+// The hat is passed round afterward, among those who didn't ask for a refund.
+pub data Takings { tickets: Size, refunds: Size, hat: Size }
+
+pub fn Takings.total(self) -> Int { @tickets - @refunds + @hat }
+
+pub fn takings(audience: Size, review: Review) -> Takings {
+  // However bad the show, it never refunds more than it sold.
+  claim result.refunds <= result.tickets
+
+  // A full evening that makes sense has no refunds, and a hole always has some.
+  claim if review.holes.is_empty() and review.minutes >= 60 { result.refunds == 0 }
+  claim if not review.holes.is_empty() and audience > 0 { result.refunds > 0 }
+
+  missing_minutes = max(full_evening_minutes - review.minutes, 0)
+  percent = refunds_per_hole * review.holes.size + refunds_per_missing_minute * missing_minutes
+  unhappy = (audience * min(percent, 100)).ceil_div(100)
+  Takings {
+    tickets: audience * ticket_price,
+    refunds: unhappy * ticket_price,
+    hat: (audience - unhappy) * max(review.stars - 2, 0) / 2,
+  }
+}

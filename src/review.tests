@@ -1,0 +1,45 @@
+import ./casting
+import ./production { Actor }
+import ./samples { average_actors, haunting, with_cuts }
+
+fn review_of(cuts: [Size], critic: Critic = :fair) -> Review {
+  show = casting.cast(with_cuts(haunting(), cuts), average_actors(3))
+  review(show else panic("three actors can play three roles"), critic)
+}
+
+test "a whole play is judged on its acting" {
+  expect review_of([]) == Review {
+    holes: [],
+    has_ending: true,
+    minutes: 32,
+    kept_percent: 100,
+    acting_tenths: 30,
+    stars: 4,
+  }
+
+  hams = List.filled(3, Actor { name: "Ham", comic: 5, serious: 1 })
+  expect casting.cast(haunting(), hams) is some(show) and review(show, :fair).stars == 3
+}
+
+test "cutting a needed scene is worse than cutting a spare one, and more so for a savage critic" {
+  expect review_of([1]).holes.is_empty() and review_of([1], :savage).stars == 3
+  expect review_of([0]).holes == [Hole { scene: 2, missing: 0 }]
+  expect review_of([0], :kindly).stars == 3 and review_of([0], :savage).stars == 2
+}
+
+test "a missing ending costs stars, but it isn't a plot hole" {
+  verdict = review_of([2])
+  expect not verdict.has_ending and verdict.holes.is_empty() and verdict.stars == 2
+}
+
+test "holes and short measure are refunded, and stars fill the hat" {
+  good = Review { ..review_of([]), minutes: 60, stars: 5 }
+  expect takings(100, good) == Takings { tickets: 300, refunds: 0, hat: 150 }
+  expect takings(100, Review { ..good, stars: 2 }).total() == 300
+
+  holed = Review { ..good, holes: [Hole { scene: 2, missing: 0 }] }
+  expect takings(100, holed) == Takings { tickets: 300, refunds: 36, hat: 132 }
+  expect takings(100, Review { ..good, minutes: 50 }).refunds == 60
+  expect takings(100, Review { ..holed, minutes: 3 }).total() == 0
+  expect takings(0, holed).total() == 0
+}
