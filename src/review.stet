@@ -56,14 +56,19 @@ fn acting_tenths(show: Production) -> Int {
   10 * skill_minutes / minutes
 }
 
+// Each hole in the review is real, and each real one is in the review.
+pub spec fn lists_the_holes(review: Review, play: Play) -> Bool {
+  review.holes.all(hole => is_hole(play, hole.scene, hole.missing))
+    and every scene in 0..play.scenes.size {
+      every missing in 0..scene {
+        if is_hole(play, scene, missing) { review.holes.has(Hole { scene, missing }) }
+      }
+    }
+}
+
 // Somebody has to be on stage in at least one scene.
 pub fn review(show: Production, critic: Critic) -> Review {
-  claim every hole in result.holes { is_hole(show.play, hole.scene, hole.missing) }
-  claim every scene in 0..show.play.scenes.size {
-    every missing in 0..scene {
-      if is_hole(show.play, scene, missing) { result.holes.has(Hole { scene, missing }) }
-    }
-  }
+  claim lists_the_holes(result, show.play)
 
   holes = show.play.holes()
   has_ending = not show.play.scenes[show.play.scenes.size - 1].is_cut

@@ -1,6 +1,7 @@
 // Small plays for the tests of several modules.
 import ./play { Minutes, Play, Role, Scene }
 import ./production { Actor }
+import ./season { Member, Season, Town }
 
 pub fn role(name: Str, dressing: Minutes) -> Role {
   Role { name, style: :serious, costume: "a coat", dressing }
@@ -38,4 +39,17 @@ pub fn with_cuts(take play: Play, cuts: [Size]) -> Play {
 
 pub fn average_actors(count: Size) -> List<Actor> {
   List.filled_by(count, at => Actor { name: "Actor {at + 1}", comic: 3, serious: 3 })
+}
+
+pub fn town(fuel: Size) -> Town {
+  Town { name: "Much Mumble", fuel, seats: 200, taste: :tragedy, critic: :fair }
+}
+
+// Every road leads to the same town, and every script is The Haunting.
+pub fn plain_season(actor_count: Size, wage: Size, nights: Size = 10) -> Season {
+  Season {
+    company: average_actors(actor_count).map(actor => Member { actor, quirk: "pauses", wage }),
+    roads: List.filled_by(nights, _ => [town(20), town(500)]),
+    plays: List.filled(7, haunting()),
+  }
 }

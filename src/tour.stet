@@ -1,0 +1,193 @@
+// The state of a tour, and the moves that the player can make.
+import ./casting
+import ./play { Play }
+import ./production { Actor, Production }
+import ./review { Review, Takings }
+import ./season { Member, Season, Town }
+
+const starting_cash = 120
+const starting_scripts = 3
+const nights_with_a_new_script: List<Int> = [2, 4, 6, 8]
+
+// Percentages of a hall's seats.
+const base_interest = 50
+const taste_interest = 20
+const interest_lost_per_showing = 15
+const least_interest = 10
+
+// A three-star review leaves fame as it was.
+const fame_per_star = 4
+
+pub type Ending = finished | stranded | disbanded
+pub type Phase = on_the_road | in_town(Town) | over(Ending)
+
+pub type Refusal =
+  | tour_is_over
+  | not_in_town
+  | already_in_town
+  | no_such_road
+  | no_such_play
+  | no_such_scene
+  | nothing_left
+  | cannot_cast(script: Size)
+  | cannot_afford(price: Size)
+
+pub data Script { play: Play, showings: Size = 0 }
+
+pub data Show { production: Production, audience: Size, review: Review, takings: Takings }
+
+// What happens once the evening is over.
+pub type News = unpaid(name: Text) | new_script(Size)
+
+// `show` is none if the theater stayed dark.
+pub data Night { town: Town, show: Show?, wages: Size, news: List<News> }
+
+pub type Tour {
+  season: Season,
+  pub readonly company: List<Member>,
+  pub readonly trunk: List<Script>,
+  pub readonly cash: Int = starting_cash,
+  pub readonly fame: Int = 0,
+  pub readonly phase: Phase = :on_the_road,
+  pub readonly diary: List<Night> = [],
+}
+  claim @cash >= 0
+
+pub fn Tour.new(take season: Season) -> Tour {
+  trunk = season.plays.first_items(starting_scripts).map(play => Script { play })
+  Tour { company: season.company, trunk, season }
+}
+
+pub fn Tour.actors(self) -> List<Actor> { @company.map(member => member.actor) }
+
+pub fn Tour.wage_bill(self) -> Int { @company.sum(member => Int(member.wage)) }
+
+// Returns the towns to choose from for the coming night.
+pub fn Tour.roads(self) -> [Town] {
+  if @phase is :on_the_road { @season.roads[@diary.size] } else { [] }
+}
+
+pub fn Tour.script(self, at: Int) -> read Script { @trunk.get(at) else fail Refusal.no_such_play }
+
+// Word gets around, so a play draws fewer people each time that it's staged.
+pub fn Tour.audience(self, town: Town, script: Script) -> Size {
+  var interest = base_interest + @fame - interest_lost_per_showing * script.showings
+  if script.play.genre == town.taste { interest += taste_interest }
+  town.seats * interest.clamp(least_interest, 100) / 100
+}
+
+fn Tour.town(self) -> Town {
+  match @phase {
+    :in_town(town) => town
+    :on_the_road => fail Refusal.not_in_town
+    :over(_) => fail Refusal.tour_is_over
+  }
+}
+
+fn Tour.refuse_if_over(self) {
+  if @phase is :over(_) { fail Refusal.tour_is_over }
+}
+
+pub fn Tour.go(edit self, road: Int) {
+  claim if fails { identical(self, old self) }
+  claim if succeeds { @phase is :in_town(town) and @cash == old @cash - town.fuel }
+
+  @refuse_if_over()
+  if @phase is :in_town(_) { fail Refusal.already_in_town }
+  town = copy (@roads().get(road) else fail Refusal.no_such_road)
+  if town.fuel > @cash { fail Refusal.cannot_afford(town.fuel) }
+  @cash -= town.fuel
+  @phase = :in_town(town)
+}
+
+// Cuts or restores all of these scenes, or else none of them.
+pub fn Tour.set_cuts(edit self, script: Int, scenes: [Int], is_cut: Bool) {
+  claim if fails { identical(self, old self) }
+
+  @refuse_if_over()
+  var play = copy @script(script).play
+  for scene in scenes {
+    if not 0 <= scene < play.scenes.size { fail Refusal.no_such_scene }
+    play.set_cut(scene, is_cut)
+  }
+
+  if play.kept_scenes().is_empty() { fail Refusal.nothing_left }
+  @trunk[script].play = play
+}
+
+pub fn Tour.perform(edit self, script: Int) -> Night {
+  claim if fails { identical(self, old self) }
+
+  // What's staged is the play as it's cut now, by the people who are on the bus now. Being a
+  // Production, it keeps the rules of casting.
+  claim if succeeds {
+    result.show is some(show)
+      and 0 <= script < (old @trunk).size
+      and show.production.play == (old @trunk)[script].play
+      and show.production.actors == (old @company).map(member => member.actor)
+  }
+
+  // The review complains of that play's holes, and of no others.
+  claim if succeeds and result.show is some(show) {
+    review.lists_the_holes(show.review, show.production.play)
+  }
+
+  town = @town()
+  chosen = @script(script)
+  production = casting.cast(chosen.play, @actors()) else fail Refusal.cannot_cast(script)
+  audience = @audience(town, chosen)
+  verdict = review.review(production, town.critic)
+  takings = review.takings(audience, verdict)
+
+  @cash += takings.total()
+  @fame += fame_per_star * (verdict.stars - 3)
+  @trunk[script].showings += 1
+  @end_night(town, Show { production, audience, review: verdict, takings })
+}
+
+// The theater stays dark, but the company still has to be paid.
+pub fn Tour.skip(edit self) -> Night {
+  claim if fails { identical(self, old self) }
+
+  @end_night(@town(), none)
+}
+
+fn Tour.end_night(edit self, take town: Town, take show: Show?) -> Night {
+  claim result.show == old show
+
+  var news = List<News>()
+  wages = @pay_wages(edit news)
+  night_number = @diary.size + 1
+  @phase = @next_phase(night_number)
+  if @phase is :on_the_road and nights_with_a_new_script.has(night_number) {
+    news.push(:new_script(@trunk.size))
+    @trunk.push(Script { play: @season.plays[@trunk.size] })
+  }
+
+  night = Night { town, show, wages, news }
+  @diary.push(night)
+  night
+}
+
+// The longest-serving are paid first, and anyone who can't be paid in full walks out.
+fn Tour.pay_wages(edit self, edit news: List<News>) -> Size {
+  var paid: Size = 0, staying = List<Member>()
+  for member in @company {
+    if member.wage <= @cash - paid {
+      paid += member.wage
+      staying.push(member)
+    } else {
+      news.push(:unpaid(member.actor.name))
+    }
+  }
+
+  @cash -= paid
+  @company = staying
+  paid
+}
+
+fn Tour.next_phase(self, nights_done: Size) -> Phase {
+  roads = @season.roads.get(nights_done) else return :over(:finished)
+  if @company.is_empty() { return :over(:disbanded) }
+  if roads.all(town => town.fuel > @cash) { :over(:stranded) } else { :on_the_road }
+}
