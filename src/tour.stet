@@ -9,6 +9,10 @@ const starting_cash = 120
 const starting_scripts = 3
 const nights_with_a_new_script: List<Int> = [2, 4, 6, 8]
 
+// After these nights somebody gives notice, and leaves after the next. The last two never do.
+const nights_with_a_notice: List<Int> = [1, 2, 4, 5, 7, 8]
+const diehards = 2
+
 // Percentages of a hall's seats.
 const base_interest = 50
 const taste_interest = 20
@@ -29,6 +33,9 @@ pub type Refusal =
   | no_such_play
   | no_such_scene
   | nothing_left
+  | nobody_to_hire
+  | no_such_actor
+  | last_actor
   | cannot_cast(script: Size)
   | cannot_afford(price: Size)
 
@@ -37,7 +44,7 @@ pub data Script { play: Play, showings: Size = 0 }
 pub data Show { production: Production, audience: Size, review: Review, takings: Takings }
 
 // What happens once the evening is over.
-pub type News = unpaid(name: Text) | new_script(Size)
+pub type News = unpaid(name: Text) | gave_notice(name: Text) | left(name: Text) | new_script(Size)
 
 // `show` is none if the theater stayed dark.
 pub data Night { town: Town, show: Show?, wages: Size, news: List<News> }
@@ -100,6 +107,29 @@ pub fn Tour.go(edit self, road: Int) {
   @phase = :in_town(town)
 }
 
+pub fn Tour.hire(edit self) -> Member {
+  claim if fails { identical(self, old self) }
+  claim if succeeds { @company == old @company + [result] }
+
+  town = @town()
+  recruit = town.recruit else fail Refusal.nobody_to_hire
+  if recruit.fee > @cash { fail Refusal.cannot_afford(recruit.fee) }
+  @cash -= recruit.fee
+  @company.push(recruit.member)
+  @phase = :in_town(Town { ..town, recruit: none })
+  recruit.member
+}
+
+pub fn Tour.dismiss(edit self, name: Str) -> Member {
+  claim if fails { identical(self, old self) }
+
+  @refuse_if_over()
+  found = @company.find_where(member => member.actor.name.equals_no_case_ascii(name))
+  at = found else fail Refusal.no_such_actor
+  if @company.size == 1 { fail Refusal.last_actor }
+  @company.remove(at)
+}
+
 // Cuts or restores all of these scenes, or else none of them.
 pub fn Tour.set_cuts(edit self, script: Int, scenes: [Int], is_cut: Bool) {
   claim if fails { identical(self, old self) }
@@ -142,6 +172,10 @@ pub fn Tour.perform(edit self, script: Int) -> Night {
   @cash += takings.total()
   @fame += fame_per_star * (verdict.stars - 3)
   @trunk[script].showings += 1
+  for cast_as in production.actor_of {
+    if cast_as is some(actor) { @company[actor].roles_played += 1 }
+  }
+
   @end_night(town, Show { production, audience, review: verdict, takings })
 }
 
@@ -158,15 +192,27 @@ fn Tour.end_night(edit self, take town: Town, take show: Show?) -> Night {
   var news = List<News>()
   wages = @pay_wages(edit news)
   night_number = @diary.size + 1
+  for member in @company.filter(member => member.is_leaving) { news.push(:left(member.actor.name)) }
+  @company.retain(member => not member.is_leaving)
   @phase = @next_phase(night_number)
-  if @phase is :on_the_road and nights_with_a_new_script.has(night_number) {
-    news.push(:new_script(@trunk.size))
-    @trunk.push(Script { play: @season.plays[@trunk.size] })
-  }
+  if @phase is :on_the_road { @plan_ahead(night_number, edit news) }
 
   night = Night { town, show, wages, news }
   @diary.push(night)
   night
+}
+
+fn Tour.plan_ahead(edit self, nights_done: Size, edit news: List<News>) {
+  if nights_with_a_notice.has(nights_done) and @company.size > diehards {
+    edit weariest = @company.max_by(member => member.roles_played) else panic("the bus isn't empty")
+    weariest.is_leaving = true
+    news.push(:gave_notice(weariest.actor.name))
+  }
+
+  if nights_with_a_new_script.has(nights_done) {
+    news.push(:new_script(@trunk.size))
+    @trunk.push(Script { play: @season.plays[@trunk.size] })
+  }
 }
 
 // The longest-serving are paid first, and anyone who can't be paid in full walks out.

@@ -65,3 +65,53 @@ test "a tour ends after its last night, without fuel, or without actors" {
   expect tour.perform(0) fails :tour_is_over
   expect tour.set_cuts(0, [0], true) fails :tour_is_over
 }
+
+test "whoever has played the most roles gives notice, and leaves after one more paid night" {
+  var season = plain_season(4, 10)
+  season.company[2].roles_played = 5
+  var tour = arrived(season)
+  expect tour.perform(0).news == [:gave_notice("Actor 3")]
+  expect tour.company.sum(member => Int(member.roles_played)) == 5 + 3
+
+  tour.go(0)
+  night = tour.perform(1)
+  expect night.wages == 40 and night.news[0] == :left("Actor 3")
+  expect tour.actors().map(actor => actor.name) == ["Actor 1", "Actor 2", "Actor 4"]
+}
+
+test "the company shrinks, but the last two stay to the end" {
+  var tour = Tour(plain_season(6, 1)), sizes = List<Int>()
+  while tour.phase is :on_the_road {
+    tour.go(0)
+    sizes.push(tour.company.size)
+    _ = tour.perform(tour.trunk.size - 1)
+  }
+
+  expect sizes == [6, 6, 5, 4, 4, 3, 2, 2, 2, 2] and tour.phase == :over(:finished)
+}
+
+fn with_recruit(fee: Size) -> Tour {
+  var plain = plain_season(1, 10)
+  member = Member { actor: Actor { name: "Zed", comic: 1, serious: 5 }, quirk: "pauses", wage: 9 }
+  plain.roads[0][0].recruit = season.Recruit { member, fee }
+  arrived(plain)
+}
+
+test "a recruit is hired once, for a fee, and can go on that night" {
+  var tour = with_recruit(101)
+  expect tour.hire() fails :cannot_afford(101)
+
+  tour = with_recruit(100)
+  expect tour.perform(0) fails :cannot_cast(0)
+  expect tour.hire().actor.name == "Zed" and tour.cash == 0
+  expect tour.hire() fails :nobody_to_hire
+  expect tour.perform(0).wages == 19
+}
+
+test "anyone but the last actor can be dismissed" {
+  var tour = with_recruit(0)
+  _ = tour.hire()
+  expect tour.dismiss("Ada") fails :no_such_actor
+  expect tour.dismiss("zED").actor.name == "Zed" and tour.wage_bill() == 10
+  expect tour.dismiss("Actor 1") fails :last_actor
+}
