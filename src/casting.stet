@@ -56,6 +56,23 @@ fn can_cover(roles: [Size], rivals: [Roles], actor_count: Size) -> Bool {
   can_share_out(roles, rivals, edit given)
 }
 
+pub fn can_cast(play: Play, actor_count: Size) -> Bool {
+  can_cover(remaining_roles(play), rivals_of(play), actor_count)
+}
+
+// For a play that can't be cast, returns roles that this many actors can't cover between them,
+// though they could without any one of them.
+pub fn tangle(play: Play, actor_count: Size) -> List<Size> {
+  rivals = rivals_of(play)
+  var roles = remaining_roles(play)
+  for role in remaining_roles(play) {
+    others = roles.filter(other => other != role)
+    if not can_cover(others, rivals, actor_count) { roles = others }
+  }
+
+  roles
+}
+
 pub fn fewest_actors(play: Play) -> Size {
   roles = remaining_roles(play)
   rivals = rivals_of(play)

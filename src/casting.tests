@@ -87,6 +87,7 @@ test "the search agrees with trying every casting on the night" {
       working = castings.filter(casting => survives_the_night(play, casting))
       found = cast(play, actors)
       expect (found is none) == working.is_empty()
+      expect can_cast(play, count) != working.is_empty()
       expect (fewest_actors(play) > count) == working.is_empty()
 
       made = found else continue

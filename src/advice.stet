@@ -1,0 +1,53 @@
+// Help for a player whose play can't be cast: what's in the way, and which cuts would clear it.
+import ./casting
+import ./play { Play }
+import ./production { find_clash }
+
+pub data RushedChange { from: Size, to: Size, exit: Size, entrance: Size }
+
+pub type Obstacle =
+  | crowded(scenes: List<Size>)  // These scenes have more people on stage than there are actors.
+  | tangled(roles: List<Size>, rushed: List<RushedChange>)  // These roles can't all be covered.
+
+// The play must be one that this many actors can't perform.
+pub fn obstacle(play: Play, actor_count: Size) -> Obstacle {
+  crowded = play.kept_scenes().filter(at => play.scenes[at].roles.size > actor_count)
+  if not crowded.is_empty() { return :crowded(crowded) }
+
+  roles = casting.tangle(play, actor_count)
+  var rushed = List<RushedChange>()
+  for from in roles {
+    for to in roles {
+      if find_clash(play, from, to) is :too_quick(exit, entrance) {
+        rushed.push(RushedChange { from, to, exit, entrance })
+      }
+    }
+  }
+
+  :tangled(roles, rushed.sorted_by(change => change.entrance))
+}
+
+// Returns the further cuts that lose the fewest minutes and let the play be cast, or none if no
+// cuts can. It ignores the plot on purpose, since weighing that is the player's game.
+pub fn shortest_cuts(play: Play, actor_count: Size) -> List<Size>? {
+  var choices: List<List<Size>> = [[]]
+  for scene in play.kept_scenes() {
+    with_it = choices.map(cuts => cuts + [scene])
+    if play.scenes[scene].roles.size > actor_count {
+      choices = with_it
+    } else {
+      choices.append(with_it)
+    }
+  }
+
+  choices.sort_by(cuts => (cuts.sum(at => Int(play.scenes[at].minutes)), cuts.size))
+  for cuts in choices {
+    var shorter = copy play
+    for scene in cuts { shorter.set_cut(scene, true) }
+    if not shorter.kept_scenes().is_empty() and casting.can_cast(shorter, actor_count) {
+      return cuts
+    }
+  }
+
+  none
+}
