@@ -1,5 +1,8 @@
-// Helpers for putting words together.
+// Helpers for putting words together, and laying them out for an 80-column terminal.
 import random { Rng }
+import unicode/wrapping
+
+const width = 79
 
 pub fn pick<T: Copy>(edit rng: Rng, choices: [T]) -> T {
   rng.choice(choices) else panic("there's nothing to choose from")
@@ -11,3 +14,20 @@ pub fn capitalized(text: Str) -> Text {
 }
 
 expect capitalized("the Bear exits") == "The Bear exits" and capitalized("") == ""
+
+pub fn money(amount: Int) -> Text { "${amount.with_commas()}" }
+
+// The player numbers things from 1, and knows plays by letters.
+pub fn letter(position: Int) -> Text { "{Char(u8('A' + position))}" }
+
+// Returns whole lines. The label starts the first, and the others are indented to match.
+pub fn paragraph(text: Str, label: Str = "") -> Text {
+  var lines = ""
+  for at, row in wrapping.at_spaces(text, F64(width - label.size), word => F64(word.size)) {
+    lines.add("{if at == 0 { Text(label) } else { " ".repeat(label.size) }}{row}\n")
+  }
+
+  lines
+}
+
+expect paragraph("{"x".repeat(75)} y z", "1. ") == "1. {"x".repeat(75)}\n   y z\n"
