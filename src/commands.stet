@@ -1,21 +1,51 @@
 // Turns a line that the player typed into a command. Numbers become positions, which start at 0.
 
-pub type Command = look | company | go(road: Int) | hire | fire(name: Text) | skip | help | quit
+pub type Command =
+  | look
+  | company
+  | go(road: Int)
+  | hire
+  | fire(name: Text)
+  | plays
+  | read(script: Int)
+  | cast(script: Int)
+  | cut(script: Int, scenes: List<Int>)
+  | restore(script: Int, scenes: List<Int>)  // With no scenes, it restores them all.
+  | hint(script: Int)
+  | skip
+  | help
+  | quit
 
 pub type Mistake = unknown | usage(Verb)
 
-pub table Verb | example: Str | meaning: Str {
-  look         | "look"       | "see where you are, and what you can do"
-  go           | "go 2"       | "drive to a town"
-  company      | "company"    | "see who is on the bus"
-  hire         | "hire"       | "take on the actor who is waiting in this town"
-  fire         | "fire Ada"   | "put an actor off the bus"
-  skip         | "skip"       | "leave the theater dark tonight (wages are still due)"
-  help         | "help"       | "see this again"
-  quit         | "quit"       | "abandon the tour"
+pub table Verb | example: Str  | meaning: Str {
+  look         | "look"        | "see where you are, and what you can do"
+  go           | "go 2"        | "drive to a town"
+  company      | "company"     | "see who is on the bus"
+  hire         | "hire"        | "take on the actor who is waiting in this town"
+  fire         | "fire Ada"    | "put an actor off the bus"
+  plays        | "plays"       | "list the plays in the trunk"
+  read         | "read a"      | "see a play's scenes, and which rely on which"
+  cast         | "cast a"      | "see who would play whom, or why it can't be done"
+  cut          | "cut a 3 7"   | "cut scenes, until you restore them"
+  restore      | "restore a 3" | "put scenes back, or all of them if you name none"
+  hint         | "hint a"      | "ask the stage manager which scenes to cut"
+  skip         | "skip"        | "leave the theater dark tonight (wages are still due)"
+  help         | "help"        | "see this again"
+  quit         | "quit"        | "abandon the tour"
 }
 
 fn position(word: Str) -> Int? { (try word.to_int()).checked_sub(1) }
+
+fn positions(words: [Str]) -> List<Int>? {
+  var found = List<Int>()
+  for word in words { found.push(try position(word)) }
+  found
+}
+
+fn script(word: Str) -> Int? {
+  if word.bytes is [letter] and letter is 'a'..='z' { Int(letter - 'a') } else { none }
+}
 
 fn with_operands(verb: Verb, operands: [Str]) -> Command? {
   match (verb, operands) {
@@ -24,6 +54,12 @@ fn with_operands(verb: Verb, operands: [Str]) -> Command? {
     (:company, []) => :company
     (:hire, []) => :hire
     (:fire, [name]) => :fire(name)
+    (:plays, []) => :plays
+    (:read, [play]) => :read(try script(play))
+    (:cast, [play]) => :cast(try script(play))
+    (:cut, [play, _, ..]) => :cut(try script(play), try positions(operands[1..]))
+    (:restore, [play, ..]) => :restore(try script(play), try positions(operands[1..]))
+    (:hint, [play]) => :hint(try script(play))
     (:skip, []) => :skip
     (:help, _) => :help
     (:quit, []) => :quit
@@ -40,6 +76,8 @@ pub fn parse(line: Str) -> Command? {
 }
 
 expect parse("  GO 2 ") == :go(1) and parse(" ") is none
+expect parse("cut B 3, 7") == :cut(1, [2, 6]) and parse("restore a") == :restore(0, [])
+expect parse("cut a") fails :usage(:cut)
 expect parse("dance") fails :unknown
 expect parse("go 99999999999999999999") fails :usage(:go)
 expect parse("go -9223372036854775808") fails :usage(:go)

@@ -1,10 +1,16 @@
 // Answers each line that the player types. It uses no ports, so tests can play whole tours.
 import ./commands { Command }
+import ./playbill
 import ./prose { money }
 import ./screens
 import ./tour { Tour }
 
 pub data Reply { text: Text, is_last: Bool = false }
+
+fn revise(edit tour: Tour, script: Int, scenes: [Int], is_cut: Bool) -> Text {
+  tour.set_cuts(script, scenes, is_cut)
+  playbill.summary(tour.script(script).play, tour.company.size)
+}
 
 fn obey(edit tour: Tour, command: Command) -> Text {
   match command {
@@ -24,6 +30,16 @@ fn obey(edit tour: Tour, command: Command) -> Text {
       member = tour.dismiss(name)
       "{member.actor.name} makes a long and moving exit.\n\n{screens.look(tour)}"
     }
+    :plays => screens.plays(tour)
+    :read(script) => playbill.script(tour.script(script).play, tour.company.size)
+    :cast(script) => playbill.cast_list(tour.script(script).play, tour.actors())
+    :hint(script) => playbill.hint(tour.script(script).play, script, tour.company.size)
+    :cut(script, scenes) => revise(edit tour, script, scenes, true)
+    :restore(script, []) => {
+      every_scene = List.filled_by(tour.script(script).play.scenes.size, at => at)
+      revise(edit tour, script, every_scene, false)
+    }
+    :restore(script, scenes) => revise(edit tour, script, scenes, false)
     :skip => {
       night = tour.skip()
       "The theater stays dark.\n{screens.after_hours(tour, night)}"

@@ -15,6 +15,13 @@ pub fn capitalized(text: Str) -> Text {
 
 expect capitalized("the Bear exits") == "The Bear exits" and capitalized("") == ""
 
+pub fn listed(items: [Text]) -> Text {
+  if items.size < 2 { return items.join("") }
+  "{items[..items.size - 1].join(", ")} and {items[items.size - 1]}"
+}
+
+expect listed(["a"]) == "a" and listed(["a", "b", "c"]) == "a, b and c"
+
 pub fn money(amount: Int) -> Text { "${amount.with_commas()}" }
 
 // The player numbers things from 1, and knows plays by letters.

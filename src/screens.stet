@@ -1,5 +1,6 @@
 // What the player is told about the tour: the road, the town, the company and how it all ends.
 import unicode
+import ./casting
 import ./commands { Verb }
 import ./prose { capitalized, letter, money, paragraph }
 import ./season { Recruit, Town }
@@ -41,6 +42,29 @@ pub fn company(tour: Tour) -> Text {
   unicode.format_table(rows, [:left, :left, :left, :right, :right])
 }
 
+pub fn plays(tour: Tour) -> Text {
+  var rows: List<List<Text>> = [["", "Play", "Genre", "Min", "Needs", "Holes", "Shown"]]
+  if tour.phase is :in_town(_) { rows[0].push("Crowd") }
+  for at, script in tour.trunk {
+    play = script.play
+    needs = casting.fewest_actors(play)
+    var row: List<Text> = [
+      letter(at),
+      play.title,
+      play.genre.name,
+      "{play.running_minutes()}",
+      if needs > tour.company.size { "(!) {needs}" } else { "{needs}" },
+      "{play.holes().size}",
+      "{script.showings}",
+    ]
+
+    if tour.phase is :in_town(here) { row.push("{tour.audience(here, script)}") }
+    rows.push(row)
+  }
+
+  unicode.format_table(rows, [:left, :left, :left, :right, :right, :right, :right, :right])
+}
+
 fn heading(tour: Tour, place: Str) -> Text {
   title = "== Night {tour.diary.size + 1} of {season.nights}: {place} ".pad_end(79, '=')
   actors = tour.company.size.with_noun("actor", "actors")
@@ -70,7 +94,7 @@ fn roads(tour: Tour) -> Text {
   }
 
   choices = unicode.format_table(rows, [:right, :left, :right, :right])
-  "{heading(tour, "on the road")}\n{choices}{notes}\nWhere to? (go 1, company, help)\n"
+  "{heading(tour, "on the road")}\n{choices}{notes}\n{plays(tour)}\nWhere to? (go 1, read a, company, help)\n"
 }
 
 fn town(tour: Tour, here: Town) -> Text {
@@ -79,7 +103,7 @@ fn town(tour: Tour, here: Town) -> Text {
     "The hall seats {here.seats}, the town likes {here.taste.name}, and its critic is {here.critic.name}.\n"
   )
   if here.recruit is some(recruit) { text.add("{recruit_text(recruit)} (hire)\n") }
-  text
+  "{text}\n{plays(tour)}\nWhat's on tonight? (read a, cast a, cut a 3, hint a)\n"
 }
 
 fn ending(tour: Tour, how: Ending) -> Text {

@@ -1,0 +1,33 @@
+import ./samples { plain_season }
+
+fn say(edit tour: Tour, line: Str) -> Text { respond(edit tour, line)?.text else panic("no reply") }
+
+test "the cast list shows who doubles, and then why a cut has spoiled it" {
+  var tour = Tour(plain_season(2, 10))
+  expect say(edit tour, "cast a") == """
+    Role       Style    Dress  Actor     1  2  3
+    Ghost      serious     5m  Actor 1   #  .  .
+    Maid       serious     1m  Actor 2   #  #  #
+    Knight     serious    10m  Actor 1   .  .  #
+    (minutes)                           10  6 12
+
+    Every role is cast, with time to change.
+
+    """
+
+  expect say(edit tour, "cut a 2").contains("It needs 3")
+  reasons = say(edit tour, "cast a")
+  expect reasons.contains("2 actors can't cover Ghost, Maid and Knight.")
+  expect reasons.contains("  1 to 3  Ghost to Knight  a coat     10m   2m")
+  expect say(edit tour, "hint a").ends_with("\ncut a 1\n")
+}
+
+test "a hole is pointed out before the show, and goes when the scene is restored" {
+  var tour = Tour(plain_season(2, 10))
+  expect say(edit tour, "read a").contains("[2 on stage; sets up 3]")
+  expect say(edit tour, "cut a 1")
+    .contains("Without 1, nobody knows in 3 that the king was poisoned.")
+  expect say(edit tour, "read a").contains(" 1  -- CUT --")
+  expect not say(edit tour, each("restore a", "restore a 1")).contains("hole")
+  expect tour == Tour(plain_season(2, 10))
+}

@@ -1,0 +1,155 @@
+// What the player is told about a play: its script, its casting, and what stands in the way.
+import unicode
+import ./advice { RushedChange }
+import ./casting
+import ./play { Play }
+import ./production { Actor, Production }
+import ./prose { capitalized, letter, listed, paragraph }
+
+fn numbers(scenes: [Size]) -> Text { listed(scenes.map(at => "{at + 1}")) }
+
+fn scenes_named(scenes: [Size]) -> Text {
+  "{if scenes.size == 1 { "scene" } else { "scenes" }} {numbers(scenes)}"
+}
+
+fn minutes(count: Int) -> Text { count.with_noun("minute", "minutes") }
+
+fn actors_named(count: Int) -> Text { count.with_noun("actor", "actors") }
+
+pub fn summary(play: Play, actor_count: Size) -> Text {
+  var text = paragraph(
+    "{play.title} has {play.kept_scenes().size} of its {play.scenes.size} scenes, and runs "
+      + "{minutes(play.running_minutes())}. It needs {actors_named(casting.fewest_actors(play))}, "
+      + "and you have {actor_count}."
+  )
+
+  for hole in play.holes() {
+    fact = play.scenes[hole.missing].fact
+    text.add(
+      paragraph(
+        "Without {hole.missing + 1}, nobody knows in {hole.scene + 1} that {fact}.",
+        "  Plot hole: ",
+      )
+    )
+  }
+
+  if play.scenes[play.scenes.size - 1].is_cut { text.add("  It has no ending.\n") }
+  text
+}
+
+fn scene_notes(play: Play, at: Size) -> Text {
+  scene = play.scenes[at]
+  var notes: List<Text> = ["{scene.roles.size} on stage"]
+  if not scene.needs.is_empty() { notes.push("needs {numbers(scene.needs)}") }
+  dependents = play.kept_scenes().filter(later => play.scenes[later].needs.has(at))
+  if not dependents.is_empty() { notes.push("sets up {numbers(dependents)}") }
+  notes.join("; ")
+}
+
+pub fn script(play: Play, actor_count: Size) -> Text {
+  var text = "{play.title.upper_ascii()} ({play.genre.name})\n\n    Min Appeal\n"
+  for at, scene in play.scenes {
+    details = if scene.is_cut {
+      Text("-- CUT --")
+    } else {
+      "{"{scene.minutes}".pad_start(3)} {"*".repeat(scene.appeal)}"
+    }
+
+    label = "{"{at + 1}".pad_start(2)}  {details.pad_end(11)}"
+    text.add(paragraph(scene.action, label))
+    text.add("{" ".repeat(label.size)}[{scene_notes(play, at)}]\n")
+  }
+
+  "{text}\n{summary(play, actor_count)}"
+}
+
+// Shows who is on stage in each remaining scene.
+fn chart(play: Play, show: Production?) -> Text {
+  kept = play.kept_scenes()
+  var rows: List<List<Text>> = [
+    [
+      "Role",
+      "Style",
+      "Dress",
+      if show is none { "" } else { "Actor" },
+      kept.map(at => "{at + 1}".pad_start(2)).join(" "),
+    ],
+  ]
+
+  for at, role in play.roles {
+    if play.minutes_on_stage(at) == 0 { continue }
+    actor = if show is some(made) and made.actor_of[at] is some(who) {
+      made.actors[who].name
+    } else {
+      Text("")
+    }
+
+    marks = kept.map(scene => if play.has_on_stage(at, scene) { " #" } else { " ." })
+    rows.push([capitalized(role.name), role.style.name, "{role.dressing}m", actor, marks.join(" ")])
+  }
+
+  rows.push([
+    "(minutes)",
+    "",
+    "",
+    "",
+    kept.map(at => "{play.scenes[at].minutes}".pad_start(2)).join(" "),
+  ])
+  unicode.format_table(rows, [:left, :left, :right])
+}
+
+fn rushed_table(play: Play, changes: [RushedChange]) -> Text {
+  var rows: List<List<Text>> = [["  Scenes", "Change", "Costume", "Takes", "Has"]]
+  for change in changes {
+    to = play.roles[change.to]
+    rows.push([
+      "  {change.exit + 1} to {change.entrance + 1}",
+      "{play.roles[change.from].name} to {to.name}",
+      to.costume,
+      "{to.dressing}m",
+      "{play.minutes_between(change.exit, change.entrance)}m",
+    ])
+  }
+
+  unicode.format_table(rows, [:left, :left, :left, :right, :right])
+}
+
+pub fn obstacle(play: Play, actor_count: Size) -> Text {
+  match advice.obstacle(play, actor_count) {
+    :crowded(scenes) => paragraph(
+      "There are too many people on stage in {scenes_named(scenes)} for {actors_named(actor_count)}."
+    )
+    :tangled(roles, rushed) => {
+      names = listed(roles.map(role => play.roles[role].name))
+      var text = paragraph(
+        "{actors_named(actor_count)} can't cover {names}. Too many of them share scenes"
+          + if rushed.is_empty() { "." } else { ", or leave no time to change:" }
+      )
+
+      if not rushed.is_empty() { text.add(rushed_table(play, rushed)) }
+      text
+    }
+  }
+}
+
+pub fn cast_list(play: Play, actors: [Actor]) -> Text {
+  show = casting.cast(play, actors)
+  verdict = if show is none {
+    obstacle(play, actors.size)
+  } else {
+    Text("Every role is cast, with time to change.\n")
+  }
+
+  "{chart(play, show)}\n{verdict}"
+}
+
+pub fn hint(play: Play, script_at: Int, actor_count: Size) -> Text {
+  name = letter(script_at).lower_ascii()
+  paragraph(match advice.shortest_cuts(play, actor_count) {
+    none => "No more cutting will help. Start afresh with: restore {name}"
+    some([]) => "It can be cast as it stands."
+    some(cuts) =>
+      "The stage manager, who has a stopwatch but has never followed the plot, suggests:\n"
+        + "cut {name} {cuts.map(at => "{at + 1}").join(" ")}"
+  })
+}
