@@ -12,6 +12,7 @@ pub type Command =
   | cut(script: Int, scenes: List<Int>)
   | restore(script: Int, scenes: List<Int>)  // With no scenes, it restores them all.
   | hint(script: Int)
+  | perform(script: Int)
   | skip
   | help
   | quit
@@ -30,6 +31,7 @@ pub table Verb | example: Str  | meaning: Str {
   cut          | "cut a 3 7"   | "cut scenes, until you restore them"
   restore      | "restore a 3" | "put scenes back, or all of them if you name none"
   hint         | "hint a"      | "ask the stage manager which scenes to cut"
+  perform      | "perform a"   | "raise the curtain"
   skip         | "skip"        | "leave the theater dark tonight (wages are still due)"
   help         | "help"        | "see this again"
   quit         | "quit"        | "abandon the tour"
@@ -60,6 +62,7 @@ fn with_operands(verb: Verb, operands: [Str]) -> Command? {
     (:cut, [play, _, ..]) => :cut(try script(play), try positions(operands[1..]))
     (:restore, [play, ..]) => :restore(try script(play), try positions(operands[1..]))
     (:hint, [play]) => :hint(try script(play))
+    (:perform, [play]) => :perform(try script(play))
     (:skip, []) => :skip
     (:help, _) => :help
     (:quit, []) => :quit

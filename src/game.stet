@@ -40,9 +40,13 @@ fn obey(edit tour: Tour, command: Command) -> Text {
       revise(edit tour, script, every_scene, false)
     }
     :restore(script, scenes) => revise(edit tour, script, scenes, false)
+    :perform(script) => {
+      night = tour.perform(script)
+      screens.evening(tour, night)
+    }
     :skip => {
       night = tour.skip()
-      "The theater stays dark.\n{screens.after_hours(tour, night)}"
+      screens.evening(tour, night)
     }
   }
 }

@@ -31,3 +31,26 @@ test "a hole is pointed out before the show, and goes when the scene is restored
   expect not say(edit tour, each("restore a", "restore a 1")).contains("hole")
   expect tour == Tour(plain_season(2, 10))
 }
+
+test "the paper names the fact that a cut has lost, and complains of nothing else as a hole" {
+  (cuts, has_hole) =
+    each(("look", false), ("cut a 1", true), ("cut a 3", false), ("cut a 1 3", false))
+  var tour = Tour(plain_season(3, 10))
+  _ = say(edit tour, "go 1")
+  _ = say(edit tour, cuts)
+  paper = say(edit tour, "perform a")
+  expect paper.count("Plot hole") == if has_hole { 1 } else { 0 }
+  expect paper.contains("In scene 3, it seems that the king was poisoned.") == has_hole
+}
+
+test "a show prints its takings, and one that can't be cast prints why" {
+  var tour = Tour(plain_season(2, 10))
+  _ = say(edit tour, "go 1")
+  _ = say(edit tour, "cut b 2")
+  expect say(edit tour, "perform b").starts_with("The curtain stays down.\n2 actors can't cover")
+
+  paper = say(edit tour, "perform a")
+  expect paper.contains("[****.]") and paper.contains("Ghost and Knight.")
+  expect paper.contains("Tickets $420, less refunds $237, plus $61 in the hat: you take $244.")
+  expect paper.contains("$324 in the box")
+}

@@ -2,6 +2,8 @@
 import unicode
 import ./casting
 import ./commands { Verb }
+import ./newspaper
+import ./playbill
 import ./prose { capitalized, letter, money, paragraph }
 import ./season { Recruit, Town }
 import ./tour { Ending, News, Night, Refusal, Tour }
@@ -103,7 +105,7 @@ fn town(tour: Tour, here: Town) -> Text {
     "The hall seats {here.seats}, the town likes {here.taste.name}, and its critic is {here.critic.name}.\n"
   )
   if here.recruit is some(recruit) { text.add("{recruit_text(recruit)} (hire)\n") }
-  "{text}\n{plays(tour)}\nWhat's on tonight? (read a, cast a, cut a 3, hint a)\n"
+  "{text}\n{plays(tour)}\nWhat's on tonight? (read a, cast a, cut a 3, hint a, perform a)\n"
 }
 
 fn ending(tour: Tour, how: Ending) -> Text {
@@ -134,14 +136,19 @@ fn news_text(tour: Tour, news: News) -> Text {
   }
 }
 
-pub fn after_hours(tour: Tour, night: Night) -> Text {
-  var text = "You pay {money(night.wages)} in wages.\n"
+pub fn evening(tour: Tour, night: Night) -> Text {
+  var text: Text = match night.show {
+    some(show) => "{newspaper.notice(show, tour.diary.size)}\n{newspaper.box_office(show)}"
+    none => "The theater stays dark.\n"
+  }
+
+  text.add("You pay {money(night.wages)} in wages.\n")
   for news in night.news { text.add(paragraph(news_text(tour, news))) }
   "{text}\n{look(tour)}"
 }
 
 pub fn refusal(tour: Tour, why: Refusal) -> Text {
-  paragraph(match why {
+  reason: Text = match why {
     :tour_is_over => "The tour is over."
     :not_in_town => "You're between towns. Choose one first, as in: go 1"
     :already_in_town => "The night isn't over yet. Either perform a play, or skip."
@@ -152,7 +159,11 @@ pub fn refusal(tour: Tour, why: Refusal) -> Text {
     :nobody_to_hire => "Nobody here is looking for work."
     :no_such_actor => "Nobody of that name is on the bus."
     :last_actor => "You can't fire your last actor."
-    :cannot_cast(_) => "The curtain stays down."
+    :cannot_cast(script) =>
+      "The curtain stays down.\n{playbill.obstacle(tour.trunk[script].play, tour.company.size)}"
+        + "Cut some scenes, or try: hint {letter(script).lower_ascii()}"
     :cannot_afford(price) => "That costs {money(price)}, and you have {money(tour.cash)}."
-  })
+  }
+
+  "{reason}\n"
 }
