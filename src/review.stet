@@ -26,7 +26,7 @@ table stars_for(points: Int) -> Stars {
   ..=41   => 1
   42..=55 => 2
   56..=72 => 3
-  73..=87 => 4
+  73..=89 => 4
   else    => 5
 }
 

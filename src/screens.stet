@@ -3,10 +3,11 @@ import unicode
 import ./casting
 import ./commands { Verb }
 import ./newspaper
+import ./play { blackout_minutes }
 import ./playbill
 import ./prose { capitalized, letter, money, paragraph }
 import ./season { Recruit, Town }
-import ./tour { Ending, News, Night, Refusal, Tour }
+import ./tour { Ending, News, Night, Refusal, Tour, score_per_fame }
 
 pub fn welcome(tour: Tour, seed: Int) -> Text {
   picture = [
@@ -24,7 +25,19 @@ pub fn welcome(tour: Tour, seed: Int) -> Text {
 }
 
 pub fn help() -> Text {
-  unicode.format_table(Verb.all.map(verb => ["  {verb.example}", verb.meaning]), [])
+  rules: List<Text> = [
+    "An actor can play several roles, if they never meet and there's time to dress for each. The "
+      + "time is the scenes in between, and {blackout_minutes} minutes for every blackout. So a cut "
+      + "can remove a role, but it can also take away somebody's time to change.",
+    "Critics like a whole script, an ending, and actors who suit their roles. If you cut a scene that a remaining "
+      + "one needs, they'll find the plot hole. Holes bring refunds too, as does a show of under an hour.",
+    "Crowds come for fame and for a genre that they like, and less for a play that you've shown before. "
+      + "Four stars or five add to your fame, and fill the hat. Whoever has played the most roles is the "
+      + "next to leave. Your score is your cash, plus {score_per_fame} for each point of fame.",
+  ]
+
+  table_text = unicode.format_table(Verb.all.map(verb => ["  {verb.example}", verb.meaning]), [])
+  "{table_text}\n{rules.map(rule => paragraph(rule)).join("\n")}"
 }
 
 pub fn company(tour: Tour) -> Text {
@@ -108,14 +121,43 @@ fn town(tour: Tour, here: Town) -> Text {
   "{text}\n{plays(tour)}\nWhat's on tonight? (read a, cast a, cut a 3, hint a, perform a)\n"
 }
 
+table rank(score: Int) -> Str {
+  ..=999      => "a Public Nuisance"
+  1000..=2199 => "a band of Strolling Players"
+  2200..=3499 => "a Respectable Company"
+  3500..=4699 => "the Toast of the Provinces"
+  else        => "a National Treasure"
+}
+
+fn scrapbook(tour: Tour) -> Text {
+  var rows = List<List<Text>>()
+  for at, night in tour.diary {
+    var row: List<Text> = ["{at + 1}", capitalized(night.town.name)]
+    row.append(match night.show {
+      some(show) => [
+        show.production.play.title,
+        "*".repeat(show.review.stars),
+        money(show.takings.total()),
+      ]
+      none => ["(dark)"]
+    })
+
+    rows.push(row)
+  }
+
+  unicode.format_table(rows, [:right, :left, :left, :left, :right])
+}
+
 fn ending(tour: Tour, how: Ending) -> Text {
-  story = match how {
-    :finished => "The festival lights go out, and the bus turns for home."
+  story: Text = match how {
+    :finished => "The festival lights go out, and the bus turns for home.\n"
+      + "You'll be remembered as {rank(tour.score())}."
     :stranded => "There's no money for fuel. The bus is still there, and hens live in it."
     :disbanded => "The last actor has gone. You sit among the wigs and think about accountancy."
   }
 
-  "{"== The end of the tour ".pad_end(79, '=')}\n{story}\nYou end with {money(tour.cash)}.\n"
+  score = "With {money(tour.cash)} and fame {tour.fame}, you score {tour.score().with_commas()}."
+  "{"== The end of the tour ".pad_end(79, '=')}\n{scrapbook(tour)}\n{score}\n{story}\n"
 }
 
 pub fn look(tour: Tour) -> Text {

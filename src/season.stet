@@ -10,7 +10,7 @@ import ./review { Critic }
 pub const nights = 10
 const starting_actors = 6
 const roads_per_night = 3
-const nights_with_a_recruit = 5
+const nights_with_a_recruit = 4
 const script_count = 7
 
 pub data Member {
@@ -116,9 +116,9 @@ pub fn draw(seed: Int) -> Season {
   var company = draw_members(edit rng, starting_actors + nights_with_a_recruit)
   recruits = company.split_off(starting_actors)
 
-  // Nobody is looking for work on the first night or the last.
+  // Nobody is looking for work on the first three nights or the last, so the company has to shrink.
   var roads = draw_roads(edit rng)
-  for at, night in rng.sample(List.filled_by(nights - 2, n => n + 1), recruits.size) {
+  for at, night in rng.sample(List.filled_by(nights - 4, n => n + 3), recruits.size) {
     road = rng.below(roads_per_night)
     roads[night][road].recruit = Recruit { member: recruits[at], fee: 4 * recruits[at].wage }
   }

@@ -6,7 +6,7 @@ test "a summer has six actors, ten nights, and no name used twice" (seed: Int) {
   towns = season.roads.flat_map(choice => choice)
   people = season.company + towns.filter_map(town => town.recruit?.member)
   expect Set.of(towns.map(town => town.name)).size == 28
-  expect Set.of(people.map(member => member.actor.name)).size == 11
+  expect Set.of(people.map(member => member.actor.name)).size == 10
   expect Set.of(season.plays.map(play => play.title)).size == 7
 }
 

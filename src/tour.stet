@@ -21,6 +21,7 @@ const least_interest = 10
 
 // A three-star review leaves fame as it was.
 const fame_per_star = 4
+pub const score_per_fame = 20
 
 pub type Ending = finished | stranded | disbanded
 pub type Phase = on_the_road | in_town(Town) | over(Ending)
@@ -68,6 +69,8 @@ pub fn Tour.new(take season: Season) -> Tour {
 pub fn Tour.actors(self) -> List<Actor> { @company.map(member => member.actor) }
 
 pub fn Tour.wage_bill(self) -> Int { @company.sum(member => Int(member.wage)) }
+
+pub fn Tour.score(self) -> Int { @cash + score_per_fame * @fame }
 
 // Returns the towns to choose from for the coming night.
 pub fn Tour.roads(self) -> [Town] {

@@ -1,0 +1,96 @@
+// Whole tours, played through the game's own commands by a careful player and a careless one.
+import ./advice
+import ./casting
+import ./game
+import ./play { Play }
+import ./prose { letter }
+import ./screens
+import ./season
+import ./tour { Tour }
+
+fn say(edit tour: Tour, line: Str) {
+  reply = game.respond(edit tour, line) else panic("no reply")
+  for row in reply.text.lines() { expect row.size < 80 }
+}
+
+// A rough guess at how a play would go down.
+fn promise(play: Play) -> Int {
+  kept = play.scenes.sum(scene => if scene.is_cut { 0 } else { Int(scene.appeal) })
+  has_ending = not play.scenes[play.scenes.size - 1].is_cut
+  60 * kept / play.scenes.sum(scene => Int(scene.appeal))
+    - 16 * play.holes().size
+    - (if has_ending { 0 } else { 15 })
+    - max(60 - play.running_minutes(), 0)
+}
+
+fn with_bits_cut(take play: Play, bits: Int) -> Play {
+  for at in 0..play.scenes.size { play.set_cut(at, ((bits >> at) & 1) == 1) }
+  play
+}
+
+fn careful_version(play: Play, actor_count: Size) -> Play {
+  var versions = List.filled_by((1 << play.scenes.size) - 1, bits => with_bits_cut(play, bits))
+  versions.sort_by_int(version => -promise(version))
+  versions.first_where(version => casting.can_cast(version, actor_count))
+    else panic("no solo scene")
+}
+
+fn stage(edit tour: Tour, script: Int, version: Play) {
+  say(edit tour, "restore {letter(script)}")
+  for at, scene in version.scenes {
+    if scene.is_cut { say(edit tour, "cut {letter(script)} {at + 1}") }
+  }
+
+  for verb in ["read", "cast", "hint", "perform"] { say(edit tour, "{verb} {letter(script)}") }
+}
+
+fn careful_night(edit tour: Tour) {
+  road =
+    tour.roads().find_max_by(town => (town.fuel <= tour.cash, town.recruit is not none, town.seats))
+  say(edit tour, "go {(road else panic("no road")) + 1}")
+  say(edit tour, "hire")
+  :in_town(town) = tour.phase else panic("the bus didn't arrive")
+  versions = tour.trunk.map(script => careful_version(script.play, tour.company.size))
+  worth = List.filled_by(
+    versions.size,
+    at => tour.audience(town, tour.trunk[at]) * (promise(versions[at]) + 20),
+  )
+  best = worth.find_max_by(value => value) else panic("no play")
+  stage(edit tour, best, versions[best])
+}
+
+// Takes the nearest town and the biggest crowd, never hires, and cuts whatever the hint says.
+fn careless_night(edit tour: Tour) {
+  road = tour.roads().find_min_by(town => town.fuel) else panic("no road")
+  say(edit tour, "go {road + 1}")
+  :in_town(town) = tour.phase else panic("the bus didn't arrive")
+  best = tour.trunk.find_max_by(script => tour.audience(town, script)) else panic("no play")
+  var version = with_bits_cut(tour.trunk[best].play, 0)
+  cuts = advice.shortest_cuts(version, tour.company.size) else panic("no solo scene")
+  for at in cuts { version.set_cut(at, true) }
+  stage(edit tour, best, version)
+}
+
+fn play_summer(seed: Int, night: fn(edit Tour)) -> Tour {
+  var tour = Tour(season.draw(seed))
+  while tour.phase is :on_the_road {
+    nights_done = tour.diary.size
+    night(edit tour)
+    expect tour.diary.size == nights_done + 1
+  }
+
+  tour
+}
+
+test "careful cutting gets a smaller company to the festival, in style" {
+  set_time_limit(120s)
+  tour = play_summer(each(0..3), careful_night)
+  expect tour.phase == :over(:finished) and tour.company.size < 6 and tour.score() >= 3500
+  expect screens.look(tour).contains("10  The Harvest Festival")
+}
+
+test "following the stage manager ends in plot holes and a poor name" {
+  tour = play_summer(each(0..10), careless_night)
+  expect tour.diary.any(night => night.show is some(show) and not show.review.holes.is_empty())
+  expect tour.score() < 1500
+}
