@@ -1,6 +1,7 @@
 // Whole tours, played through the game's own commands by a careful player and a careless one.
 import ./advice
 import ./casting
+import ./commands
 import ./game
 import ./play { Play }
 import ./prose { letter }
@@ -93,4 +94,61 @@ test "following the stage manager ends in plot holes and a poor name" {
   tour = play_summer(each(0..10), careless_night)
   expect tour.diary.any(night => night.show is some(show) and not show.review.holes.is_empty())
   expect tour.score() < 1500
+}
+
+type Small = u8 where it <= 13
+
+table Letter | text: Str {
+  a          | "a"
+  b          | "b"
+  c          | "c"
+  h          | "h"
+}
+
+type Move =
+  | go(Small)
+  | with_play(commands.Verb, Letter, List<Small>)
+  | plain(commands.Verb)
+  | fire(Small)
+  | noise(Text)
+
+fn typed(tour: Tour, move: Move) -> Text {
+  match move {
+    :go(road) => "go {road % 5}"
+    :with_play(verb, play, scenes) => "{verb.name} {play.text} {scenes.map(at => "{at}").join(" ")}"
+    :plain(verb) => verb.example
+    :fire(at) => "fire {tour.company.get(at)?.actor.name else "Nobody"}"
+    :noise(text) => text
+  }
+}
+
+test "whatever is typed, the books balance and the player is never stuck" (
+  seed: u8,
+  moves: List<Move>,
+) {
+  var tour = Tour(season.draw(seed))
+  for move in moves {
+    before = copy tour
+    reply = game.respond(edit tour, typed(tour, move)) else continue
+    expect reply.text.ends_with("\n") and reply.text.lines().all(row => row.size < 80)
+
+    var expected = before.cash
+    match (before.phase, tour.phase) {
+      (:on_the_road, :in_town(town)) => expected -= town.fuel
+      (:in_town(town), :in_town(_)) if tour.company.size > before.company.size => {
+        expected -= town.recruit?.fee else panic("nobody was for hire")
+      }
+      else => {}
+    }
+
+    for night in tour.diary[before.diary.size..] {
+      expected += (night.show?.takings.total() else 0) - night.wages
+    }
+
+    expect tour.cash == expected
+
+    // A player who is still on tour always has somebody to act, and somewhere to go.
+    if tour.phase is not :over(_) { expect not tour.company.is_empty() }
+    if tour.phase is :on_the_road { expect tour.roads().any(town => town.fuel <= tour.cash) }
+  }
 }

@@ -15,3 +15,18 @@ expect_text() {
 expect_text "That isn't a command"
 expect_text 'The hall seats'
 expect_text 'You hand in the keys'
+
+# Plays whole summers through a pipe, cutting whatever the stage manager says to.
+for seed in 1 2 3; do
+  : > moves
+  for play in a b c d a e b f c g; do
+    printf 'go 3\ngo 2\ngo 1\nhire\nrestore %s\n' "$play" >> moves
+    { cat moves; echo "hint $play"; } | "$PROGRAM" --seed "$seed" > out
+    tail -n 1 out | sed -n '/^cut /p' >> moves
+    echo "perform $play" >> moves
+  done
+
+  "$PROGRAM" --seed "$seed" < moves > out
+  expect_text 'Plot hole'
+  expect_text 'The end of the tour'
+done
