@@ -39,15 +39,6 @@ const lead_costumes: List<(Text, Minutes)> = [
   ("forty buttons", 10),
 ]
 
-fn titles(genre: Genre) -> List<Text> {
-  match genre {
-    :comedy => ["Much Ado in ~place", "Mind the ~thing", "Two Fools and a ~thing"]
-    :tragedy => ["The Fall of ~place", "The Bitter ~thing", "~hero, or the ~thing"]
-    :mystery => ["The ~place ~thing", "The Case of the ~thing", "Midnight in ~place"]
-    :adventure => ["The Lost ~thing", "~hero of ~place", "Beyond ~place"]
-  }
-}
-
 // What a word in a plot stands for.
 data Word { word: Text, meaning: Text, role: Size? = none }
 
@@ -157,5 +148,5 @@ pub fn write(edit rng: Rng, genre: Genre) -> Play {
   ending.needs.sort()
   ending.appeal = 5
 
-  Play(main.fill(prose.pick(edit rng, titles(genre))), genre, roles, scenes)
+  Play(main.fill(prose.pick(edit rng, main.plot.titles)), genre, roles, scenes)
 }

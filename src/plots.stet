@@ -8,8 +8,9 @@ import ./play { Genre, Minutes, Role }
 // `needs` has positions in the same plot.
 pub data Beat { action: Text, fact: Text, needs: List<Size> }
 
-// A main plot's last beat ends the play. A subplot may add its `payoff` to that ending.
-pub data Plot { parts: List<Role>, beats: List<Beat>, payoff: Text = "" }
+// A main plot names the play, and its last beat ends it.
+// A subplot may add its `payoff` to that ending.
+pub data Plot { parts: List<Role>, beats: List<Beat>, titles: List<Text> = [], payoff: Text = "" }
 
 fn beat(action: Str, fact: Str = "", needs: [Size] = []) -> Beat {
   Beat { action, fact, needs: copy needs }
@@ -27,6 +28,7 @@ pub fn main_plots(genre: Genre) -> List<Plot> {
   match genre {
     :comedy => [
       Plot {
+        titles: ["Much Ado in ~place", "Two Fools and a ~thing"],
         parts: [comic("the Twin", "a matching wig", 6)],
         beats: [
           beat(
@@ -50,6 +52,7 @@ pub fn main_plots(genre: Genre) -> List<Plot> {
         ],
       },
       Plot {
+        titles: ["Married by Friday", "Mind the ~thing"],
         parts: [comic("the Lawyer", "a horsehair wig", 4)],
         beats: [
           beat(
@@ -79,6 +82,7 @@ pub fn main_plots(genre: Genre) -> List<Plot> {
     ]
     :tragedy => [
       Plot {
+        titles: ["The Bitter ~thing", "~hero's Revenge"],
         parts: [serious("the Ghost", "a shroud and chains", 12)],
         beats: [
           beat("$first rises, and tells $hero of murder by ~villain.", "~villain is a murderer"),
@@ -96,6 +100,7 @@ pub fn main_plots(genre: Genre) -> List<Plot> {
         ],
       },
       Plot {
+        titles: ["The Fall of ~place", "~hero, or the ~thing"],
         parts: [serious("the Oracle", "gold paint", 14)],
         beats: [
           beat(
@@ -118,6 +123,7 @@ pub fn main_plots(genre: Genre) -> List<Plot> {
     ]
     :mystery => [
       Plot {
+        titles: ["Midnight in ~place", "The Sinister Hand"],
         parts: [serious("the Corpse", "a dagger harness", 9)],
         beats: [
           beat(
@@ -141,6 +147,7 @@ pub fn main_plots(genre: Genre) -> List<Plot> {
         ],
       },
       Plot {
+        titles: ["The ~place ~thing", "The Case of the ~thing"],
         parts: [comic("the Forger", "an inky smock", 3)],
         beats: [
           beat("$elder hires $hero to guard the famous ~thing.", "the ~thing is priceless"),
@@ -163,6 +170,7 @@ pub fn main_plots(genre: Genre) -> List<Plot> {
     ]
     :adventure => [
       Plot {
+        titles: ["The Lost ~thing", "Beyond ~place"],
         parts: [comic("the Castaway", "a knee-length beard", 10)],
         beats: [
           beat("$elder gives $hero half of a map to the ~thing.", "there is a map"),
@@ -181,6 +189,7 @@ pub fn main_plots(genre: Genre) -> List<Plot> {
         ],
       },
       Plot {
+        titles: ["~hero of ~place", "The Dragon's ~thing"],
         parts: [serious("the Dragon", "wings and a tail", 15)],
         beats: [
           beat(

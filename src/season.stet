@@ -127,13 +127,13 @@ pub fn draw(seed: Int) -> Season {
   rng.shuffle(edit genres)
   while plays.size < script_count {
     play = playwright.write(edit rng, genres[plays.size % genres.size])
-    if not plays.any(other => is_too_alike(other, play)) { plays.push(play) }
+    if not plays.any(other => shares_main_plot(other, play)) { plays.push(play) }
   }
 
   Season { company, roads, plays }
 }
 
 // The first part after the four leads belongs to the main plot, so it tells the plots apart.
-fn is_too_alike(first: Play, second: Play) -> Bool {
-  first.title == second.title or first.roles[4].name == second.roles[4].name
+fn shares_main_plot(first: Play, second: Play) -> Bool {
+  first.roles[4].name == second.roles[4].name
 }
