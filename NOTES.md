@@ -15,3 +15,26 @@
    and they never miss one.
 5. I'm told that a play can't be cast only when there really is no way to cast it.
 6. The cash box is never overdrawn, and a move that's refused costs me nothing.
+
+## Other rules that a player would notice
+- One actor plays a role all night. Anyone may play any role, and the first costume takes no time.
+- The casting is the one with the most skill on stage, minute for minute, less a cost for each pair
+  of roles that one actor has. The player can't overrule it.
+- Cuts stay until they're restored, are free, and must leave at least one scene.
+- The trunk starts with three plays, and gains one after nights 2, 4, 6 and 8.
+- Each night offers three towns, except the last, which is the Harvest Festival.
+- After nights 1, 2, 4, 5, 7 and 8, whoever has played the most roles gives notice, and leaves after
+  the next night. Nobody gives notice in a company of two or fewer.
+- Four towns, on nights 4 to 9, each have one actor for hire, at a fee of four nights' wages.
+  Firing is free, but the last actor can't be fired.
+- Wages are paid after each night, even a dark one, longest-serving first. Anyone who can't be paid
+  in full walks out.
+- The tour ends early if no actor is left, or if no road's fuel can be paid for.
+- A hall fills to 50%, plus fame, plus 20 for the town's favorite genre, less 15 for each earlier
+  showing of the play, and always to between 10% and 100%.
+- A review gives up to 60 points for the appeal of the scenes that remain and 40 for the acting. A
+  hole costs 6, 11 or 18, depending on the critic. A cut ending costs 15, and isn't a plot hole.
+- Tickets are $3. Each hole has 12% of the house refunded, and each minute short of an hour 2%.
+  The rest put 50 cents each in the hat for every star above two.
+- Fame moves by 4 for each star above or below three, and can be negative. The score is the cash
+  plus 20 times the fame.

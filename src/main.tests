@@ -31,3 +31,12 @@ test "a company that never performs doesn't get far" with scenarios {
     expect output.contains("The end of the tour") and not output.contains("abandon the tour")
   })
 }
+
+test "the first night in the README" with scenarios {
+  with_game(() => {
+    moves = "go 1\nread a\ncast a\nhint a\ncut a 5\nperform a\n"
+    output = run_command("--seed 12", input: moves).stdout
+    expect output.contains("6 actors can't cover") and output.contains("\ncut a 5\n")
+    expect output.contains("Night 2 of 10")
+  })
+}
