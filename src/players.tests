@@ -5,6 +5,7 @@ import ./commands
 import ./game
 import ./play { Play }
 import ./prose { letter }
+import ./samples { with_bits_cut }
 import ./screens
 import ./season
 import ./tour { Tour }
@@ -22,11 +23,6 @@ fn promise(play: Play) -> Int {
     - 16 * play.holes().size
     - (if has_ending { 0 } else { 15 })
     - max(60 - play.running_minutes(), 0)
-}
-
-fn with_bits_cut(take play: Play, bits: Int) -> Play {
-  for at in 0..play.scenes.size { play.set_cut(at, ((bits >> at) & 1) == 1) }
-  play
 }
 
 fn careful_version(play: Play, actor_count: Size) -> Play {

@@ -53,3 +53,45 @@ pub fn plain_season(actor_count: Size, wage: Size, nights: Size = 10) -> Season 
     plays: List.filled(7, haunting()),
   }
 }
+
+// Cuts the scenes whose bits are set, and restores the others.
+pub fn with_bits_cut(take play: Play, bits: Int) -> Play {
+  for at in 0..play.scenes.size { play.set_cut(at, ((bits >> at) & 1) == 1) }
+  play
+}
+
+// Cutting the first two scenes leaves four holes, two of them in the last scene.
+pub fn whodunit() -> Play {
+  Play(title: "Whodunit", genre: :mystery, roles: [role("Sleuth", 1)], scenes: [
+    Scene { ..scene([0], 20), fact: "the Colonel is dead" },
+    Scene { ..scene([0], 20), fact: "the butler limps" },
+    scene([0], 20, needs: [0]),
+    scene([0], 20, needs: [1]),
+    scene([0], 20, needs: [0, 1]),
+  ])
+}
+
+// Reads a screen as a player would, and returns each plot hole in the newspaper as one line.
+pub fn printed_holes(screen: Str) -> List<Text> {
+  column = screen.lines().filter_map(line => line.strip_prefix("  |")).join(" ")
+  parts = column.words().list().join(" ").split_text("Plot hole: ").map(part => Text(part.trim()))
+  copy parts[1..]
+}
+
+// Whether the newspaper has one complaint for each hole, in order, and no others. It works out the
+// holes for itself, and each complaint has to name the scene that was played and the lost fact.
+pub fn reports_the_holes(screen: Str, play: Play) -> Bool {
+  printed = printed_holes(screen)
+  var count = 0
+  for at, played in play.scenes {
+    for earlier, lost in play.scenes[..at] {
+      if played.is_cut or not lost.is_cut or not played.needs.has(earlier) { continue }
+      complaint = printed.get(count) else return false
+      if not complaint.contains(" {lost.fact}.") { return false }
+      if not complaint.replace(",", "").lower_ascii().contains("scene {at + 1} ") { return false }
+      count += 1
+    }
+  }
+
+  count == printed.size
+}

@@ -1,0 +1,66 @@
+import random
+import ./casting
+import ./play { Genre }
+import ./playwright
+import ./samples {
+  average_actors, haunting, printed_holes, reports_the_holes, whodunit, with_bits_cut, with_cuts,
+}
+
+fn staged(play: Play, actor_count: Size) -> Show {
+  reviewed(casting.cast(play, average_actors(actor_count)))
+}
+
+fn reviewed(take cast: Production?) -> Show {
+  production = cast else panic("too few actors")
+  verdict = review.review(production, :fair)
+  Show { production, audience: 100, review: verdict, takings: review.takings(100, verdict) }
+}
+
+test "each wording of a complaint names the scene that was played, and the fact that was cut" {
+  expect printed_holes(notice(staged(with_cuts(whodunit(), [0, 1]), 1), 0)) == [
+    "Scene 3 assumes we know that the Colonel is dead. Nobody told us.",
+    "In scene 4, it seems that the butler limps. Since when?",
+    "We gather from scene 5 that the Colonel is dead. This was news.",
+    "Scene 5 assumes we know that the butler limps. Nobody told us.",
+  ]
+}
+
+test "however a small play is cut, every issue prints all of its holes and no others" {
+  play = with_bits_cut(whodunit(), each(0..31))
+  for issue in 1..=10 {
+    expect reports_the_holes(notice(staged(play, 1), issue), play)
+  }
+}
+
+test "the paper prints all the holes that any cuts make in a generated play" {
+  var rng = random.new(1), most_holes = 0
+  whole = playwright.write(edit rng, each(Genre.all))
+  an_actor_each: List<Size?> = List.filled_by(whole.roles.size, at => some(Size(at)))
+  for bits in 0..(1 << whole.scenes.size) - 1 {
+    play = with_bits_cut(whole, bits)
+    paper = notice(reviewed(Production.of(play, average_actors(12), an_actor_each)), bits)
+    expect reports_the_holes(paper, play)
+    most_holes = max(most_holes, printed_holes(paper).size)
+  }
+
+  expect most_holes >= 6
+}
+
+test "a notice gives the stars, the crowd, the doubling and what was wrong" {
+  expect notice(staged(haunting(), 2), 1) == """
+      | The Courier   [****.]   A SMALL COMPANY, A LARGE EVENING
+      |
+      | The Haunting played to 100 people. Not a line was lost. The acting was
+      | willing, if miscast. Actor 1 appeared as Ghost and Knight. It was over in
+      | 32 minutes, and we had paid for an hour.
+
+    """
+
+  expect notice(staged(with_cuts(whodunit(), [4]), 1), 2) == """
+      | The Gazette   [***..]   WORTH THE WALK, IF YOU LIVE NEARBY
+      |
+      | Whodunit played to 100 people. We missed a scene or two. The acting was
+      | willing, if miscast. It didn't so much end as stop.
+
+    """
+}
