@@ -34,6 +34,7 @@
   showing of the play, and always to between 10% and 100%.
 - A review gives up to 60 points for the appeal of the scenes that remain and 40 for the acting. A
   hole costs 6, 11 or 18, depending on the critic. A cut ending costs 15, and isn't a plot hole.
+  Two stars take 42 points, three 56, four 73 and five 90.
 - Tickets are $3. Each hole has 12% of the house refunded, and each minute short of an hour 2%.
   The rest put 50 cents each in the hat for every star above two.
 - Fame moves by 4 for each star above or below three, and can be negative. The score is the cash

@@ -66,9 +66,26 @@ pub spec fn lists_the_holes(review: Review, play: Play) -> Bool {
     }
 }
 
+// The marking scheme in NOTES.md. It has its own numbers, so that a slip in the code's is noticed.
+pub spec fn stars_due(review: Review, critic: Critic) -> Int {
+  per_hole = match critic {
+    :kindly => 6
+    :fair => 11
+    :savage => 18
+  }
+
+  earned = 60 * review.kept_percent / 100 + 40 * review.acting_tenths / 50
+  points = earned - per_hole * review.holes.size - if review.has_ending { 0 } else { 15 }
+  if points >= 90 { return 5 }
+  if points >= 73 { return 4 }
+  if points >= 56 { return 3 }
+  if points >= 42 { 2 } else { 1 }
+}
+
 // Somebody has to be on stage in at least one scene.
 pub fn review(show: Production, critic: Critic) -> Review {
   claim lists_the_holes(result, show.play)
+  claim result.stars == stars_due(result, critic)
 
   holes = show.play.holes()
   has_ending = not show.play.scenes[show.play.scenes.size - 1].is_cut
@@ -93,7 +110,23 @@ pub data Takings { tickets: Size, refunds: Size, hat: Size }
 
 pub fn Takings.total(self) -> Int { @tickets - @refunds + @hat }
 
+// 12% of the house for each hole and 2% for each minute short of an hour, rounded up.
+spec fn refunds_due(audience: Int, review: Review) -> Int {
+  percent = 12 * review.holes.size + 2 * max(60 - review.minutes, 0)
+  (audience * min(percent, 100) + 99) / 100
+}
+
+// Tickets are $3, and those who stay put in 50 cents for each star above two.
+pub spec fn are_takings_for(takings: Takings, audience: Int, review: Review) -> Bool {
+  leaving = refunds_due(audience, review)
+  takings.tickets == 3 * audience
+    and takings.refunds == 3 * leaving
+    and takings.hat == (audience - leaving) * max(review.stars - 2, 0) * 50 / 100
+}
+
 pub fn takings(audience: Size, review: Review) -> Takings {
+  claim are_takings_for(result, audience, review)
+
   // However bad the show, it never refunds more than it sold.
   claim result.refunds <= result.tickets
 
@@ -108,5 +141,18 @@ pub fn takings(audience: Size, review: Review) -> Takings {
     tickets: audience * ticket_price,
     refunds: unhappy * ticket_price,
     hat: (audience - unhappy) * max(review.stars - 2, 0) / 2,
+  }
+}
+
+// Spoiling the plot is never a way to make money.
+pub proof fn more_holes_never_pay(audience: Size, better: Review, worse: Review) {
+  require worse.holes.size >= better.holes.size
+  require worse.minutes <= better.minutes and worse.stars <= better.stars
+  claim every more: Takings {
+    every less: Takings {
+      if are_takings_for(more, audience, better) and are_takings_for(less, audience, worse) {
+        less.tickets - less.refunds + less.hat <= more.tickets - more.refunds + more.hat
+      }
+    }
   }
 }

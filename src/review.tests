@@ -1,6 +1,6 @@
 import ./casting
 import ./production { Actor }
-import ./samples { average_actors, haunting, with_cuts }
+import ./samples { average_actors, haunting, whodunit, with_cuts }
 
 fn review_of(cuts: [Size], critic: Critic = :fair) -> Review {
   show = casting.cast(with_cuts(haunting(), cuts), average_actors(3))
@@ -42,4 +42,16 @@ test "holes and short measure are refunded, and stars fill the hat" {
   expect takings(100, Review { ..good, minutes: 50 }).refunds == 60
   expect takings(100, Review { ..holed, minutes: 3 }).total() == 0
   expect takings(0, holed).total() == 0
+}
+
+test "each further hole has another 12% of the house refunded, until nobody is left" {
+  (count, refunds) = each((2, 72), (3, 108), (8, 288), (9, 300), (20, 300))
+  holes = List.filled_by(count, at => Hole { scene: at + 1, missing: 0 })
+  expect takings(100, Review { ..review_of([]), holes, minutes: 60 }).refunds == refunds
+}
+
+test "each hole costs stars, and the script is marked on the appeal that remains" {
+  show = casting.cast(with_cuts(whodunit(), [0]), average_actors(1)) else panic("one role")
+  expect review(show, :kindly).holes.size == 2 and review(show, :kindly).kept_percent == 80
+  expect Critic.all.map(critic => Int(review(show, critic).stars)) == [3, 2, 1]
 }

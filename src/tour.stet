@@ -165,6 +165,13 @@ pub fn Tour.perform(edit self, script: Int) -> Night {
     review.lists_the_holes(show.review, show.production.play)
   }
 
+  // It's this town's critic who judges, and the takings follow from that review.
+  claim if succeeds and result.show is some(show) {
+    (old @phase) is :in_town(here)
+      and show.review.stars == review.stars_due(show.review, here.critic)
+      and review.are_takings_for(show.takings, show.audience, show.review)
+  }
+
   town = @town()
   chosen = @script(script)
   production = casting.cast(chosen.play, @actors()) else fail Refusal.cannot_cast(script)

@@ -1,4 +1,5 @@
-import ./samples { plain_season }
+import ./review { Critic }
+import ./samples { plain_season, whodunit }
 
 fn arrived(take season: Season) -> Tour {
   var tour = Tour(season)
@@ -20,6 +21,16 @@ test "a night costs fuel and wages, and earns the takings" {
   expect tour.audience(tour.town(), tour.trunk[0]) == 118
   expect tour.audience(tour.town(), tour.trunk[1]) == 148
   expect tour.skip().news == [:new_script(3)] and tour.trunk.size == 4
+}
+
+test "a show is judged by the town's own critic, and fame follows the stars" {
+  (critic, stars, fame) = each((Critic.kindly, 3, 0), (Critic.fair, 2, -4), (Critic.savage, 1, -8))
+  var plain = plain_season(1, 10)
+  plain.plays[0] = whodunit()
+  plain.roads[0][0].critic = critic
+  var tour = arrived(plain)
+  tour.set_cuts(0, [0], true)
+  expect tour.perform(0).show?.review.stars == stars and tour.fame == fame
 }
 
 test "the curtain stays down on a play that can't be cast" {
