@@ -3,7 +3,7 @@ import ./commands { Command }
 import ./playbill
 import ./prose { money }
 import ./screens
-import ./tour { Tour }
+import ./tour { Script, Tour, keeps_the_cuts, revises }
 
 pub data Reply { text: Text, is_last: Bool = false }
 
@@ -12,7 +12,32 @@ fn revise(edit tour: Tour, script: Int, scenes: [Int], is_cut: Bool) -> Text {
   playbill.summary(tour.script(script).play, tour.company.size)
 }
 
+// Only `cut` and `restore` change what's cut, and only in the scenes that they name.
+spec fn cuts_as_told(command: Command, before: [Script], after: [Script]) -> Bool {
+  match command {
+    :cut(script, scenes) => revises(before, after, script, scenes, true)
+    :restore(script, []) => 0 <= script < before.size
+      and revises(before, after, script, range_list(0, before[script].play.scenes.size), false)
+    :restore(script, scenes) => revises(before, after, script, scenes, false)
+    else => keeps_the_cuts(before, after)
+  }
+}
+
 fn obey(edit tour: Tour, command: Command) -> Text {
+  claim if fails { identical(tour, old tour) }
+  claim if succeeds { cuts_as_told(command, (old tour).trunk, tour.trunk) }
+
+  // Looking around is free, and so is asking for help.
+  claim if command is not (:go(_)
+      | :hire
+      | :fire(_)
+      | :cut(_, _)
+      | :restore(_, _)
+      | :perform(_)
+      | :skip) {
+    identical(tour, old tour)
+  }
+
   match command {
     :look => screens.look(tour)
     :company => screens.company(tour)

@@ -54,3 +54,47 @@ test "a show prints its takings, and one that can't be cast prints why" {
   expect paper.contains("Tickets $420, less refunds $237, plus $61 in the hat: you take $244.")
   expect paper.contains("$324 in the box")
 }
+
+fn kept_scenes(tour: Tour) -> List<List<Size>> {
+  tour.trunk.map(script => script.play.kept_scenes())
+}
+
+test "restore puts back just the scenes that it names, or all of that play's if it names none" {
+  var tour = Tour(plain_season(2, 10))
+  _ = say(edit tour, "cut a 1 3")
+  _ = say(edit tour, "cut b 3")
+  _ = say(edit tour, "cut b 2")
+  _ = say(edit tour, "restore a 3")
+  expect kept_scenes(tour) == [[1, 2], [0], [0, 1, 2]]
+  _ = say(edit tour, "restore b")
+  expect kept_scenes(tour) == [[1, 2], [0, 1, 2], [0, 1, 2]]
+}
+
+test "cuts outlast the night, so the next critic finds the same hole" {
+  var tour = Tour(plain_season(2, 1))
+  _ = say(edit tour, "cut a 1")
+  _ = say(edit tour, "go 1")
+  _ = say(edit tour, each("perform a", "perform b", "skip"))
+  expect kept_scenes(tour) == [[1, 2], [0, 1, 2], [0, 1, 2]]
+  _ = say(edit tour, "go 1")
+  expect say(edit tour, "perform a").count("Plot hole") == 1
+}
+
+test "a line that's refused says why, and changes nothing" {
+  (line, reply) = each(
+    ("dance", "That isn't a command. Type help to see them."),
+    ("cut 1 1", "Type it like this: cut a 3 7"),
+    ("cut a 1 4", "The play has no such scene, so nothing was changed."),
+    ("restore a 0", "The play has no such scene, so nothing was changed."),
+    ("cut a 1 2 3", "At least one scene has to stay in, so nothing was changed."),
+    ("read d", "The plays in the trunk are A to C."),
+    ("go 2", "That costs $500, and you have $120."),
+    ("go 3", "No such town is on offer. Type look to see the choice."),
+    ("hire", "You're between towns. Choose one first, as in: go 1"),
+    ("fire Zed", "Nobody of that name is on the bus."),
+  )
+
+  var tour = Tour(plain_season(2, 10))
+  expect respond(edit tour, line) == Reply { text: "{reply}\n" }
+  expect tour == Tour(plain_season(2, 10))
+}

@@ -53,6 +53,17 @@ pub fn Play.new(
 // The scene at `scene` is played, but the one at `missing`, which it relies on, isn't.
 pub data Hole { scene: Size, missing: Size }
 
+// `after` is `before` with just these scenes cut or restored, and nothing else changed.
+pub spec fn is_revision(before: Play, after: Play, scenes: [Int], is_cut: Bool) -> Bool {
+  after.title == before.title
+    and after.genre == before.genre
+    and after.roles == before.roles
+    and after.scenes.size == before.scenes.size
+    and every at, scene in before.scenes {
+      after.scenes[at] == if scenes.has(at) { Scene { ..scene, is_cut } } else { scene }
+    }
+}
+
 pub fn Play.set_cut(edit self, scene: Size, is_cut: Bool) {
   require scene < @scenes.size
 

@@ -1,6 +1,6 @@
 // The state of a tour, and the moves that the player can make.
 import ./casting
-import ./play { Play }
+import ./play { Play, is_revision }
 import ./production { Actor, Production }
 import ./review { Review, Takings }
 import ./season { Member, Season, Town }
@@ -60,6 +60,27 @@ pub type Tour {
   pub readonly diary: List<Night> = [],
 }
   claim @cash >= 0
+
+// Each play is still in its place, and cut as it was. New ones may have arrived.
+pub spec fn keeps_the_cuts(before: [Script], after: [Script]) -> Bool {
+  before.size <= after.size and every at, script in before { after[at].play == script.play }
+}
+
+// Just these scenes of this script are cut or restored.
+pub spec fn revises(
+  before: [Script],
+  after: [Script],
+  script: Int,
+  scenes: [Int],
+  is_cut: Bool,
+) -> Bool {
+  0 <= script < before.size
+    and after.size == before.size
+    and is_revision(before[script].play, after[script].play, scenes, is_cut)
+    and every at, other in before {
+      after[at].showings == other.showings and (at == script or after[at].play == other.play)
+    }
+}
 
 pub fn Tour.new(take season: Season) -> Tour {
   trunk = season.plays.first_items(starting_scripts).map(play => Script { play })
@@ -136,10 +157,16 @@ pub fn Tour.dismiss(edit self, name: Str) -> Member {
 // Cuts or restores all of these scenes, or else none of them.
 pub fn Tour.set_cuts(edit self, script: Int, scenes: [Int], is_cut: Bool) {
   claim if fails { identical(self, old self) }
+  claim if succeeds { revises(old @trunk, @trunk, script, scenes, is_cut) }
+
+  // Cuts are free.
+  claim identical(self, Tour { ..old self, trunk: @trunk })
 
   @refuse_if_over()
   var play = copy @script(script).play
-  for scene in scenes {
+  for at, scene in scenes {
+    invariant is_revision(@trunk[script].play, play, scenes[..at], is_cut)
+
     if not 0 <= scene < play.scenes.size { fail Refusal.no_such_scene }
     play.set_cut(scene, is_cut)
   }
@@ -150,6 +177,7 @@ pub fn Tour.set_cuts(edit self, script: Int, scenes: [Int], is_cut: Bool) {
 
 pub fn Tour.perform(edit self, script: Int) -> Night {
   claim if fails { identical(self, old self) }
+  claim keeps_the_cuts(old @trunk, @trunk)
 
   // What's staged is the play as it's cut now, by the people who are on the bus now. Being a
   // Production, it keeps the rules of casting.
@@ -192,12 +220,14 @@ pub fn Tour.perform(edit self, script: Int) -> Night {
 // The theater stays dark, but the company still has to be paid.
 pub fn Tour.skip(edit self) -> Night {
   claim if fails { identical(self, old self) }
+  claim keeps_the_cuts(old @trunk, @trunk)
 
   @end_night(@town(), none)
 }
 
 fn Tour.end_night(edit self, take town: Town, take show: Show?) -> Night {
   claim result.show == old show
+  claim keeps_the_cuts(old @trunk, @trunk)
 
   var news = List<News>()
   wages = @pay_wages(edit news)
