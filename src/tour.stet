@@ -100,8 +100,16 @@ pub fn Tour.roads(self) -> [Town] {
 
 pub fn Tour.script(self, at: Int) -> read Script { @trunk.get(at) else fail Refusal.no_such_play }
 
+// The rule in NOTES.md. It has its own numbers, so that a slip in the code's is noticed.
+spec fn crowd_due(fame: Int, town: Town, script: Script) -> Int {
+  liking = if script.play.genre == town.taste { 20 } else { 0 }
+  town.seats * min(max(50 + fame + liking - 15 * script.showings, 10), 100) / 100
+}
+
 // Word gets around, so a play draws fewer people each time that it's staged.
 pub fn Tour.audience(self, town: Town, script: Script) -> Size {
+  claim result == crowd_due(@fame, town, script)
+
   var interest = base_interest + @fame - interest_lost_per_showing * script.showings
   if script.play.genre == town.taste { interest += taste_interest }
   town.seats * interest.clamp(least_interest, 100) / 100
@@ -134,6 +142,11 @@ pub fn Tour.go(edit self, road: Int) {
 pub fn Tour.hire(edit self) -> Member {
   claim if fails { identical(self, old self) }
   claim if succeeds { @company == old @company + [result] }
+  claim if succeeds {
+    (old @phase) is :in_town(here)
+      and here.recruit is some(hired)
+      and @cash == old @cash - hired.fee
+  }
 
   town = @town()
   recruit = town.recruit else fail Refusal.nobody_to_hire
@@ -146,6 +159,10 @@ pub fn Tour.hire(edit self) -> Member {
 
 pub fn Tour.dismiss(edit self, name: Str) -> Member {
   claim if fails { identical(self, old self) }
+
+  // Firing is free, and never empties the bus.
+  claim identical(self, Tour { ..old self, company: @company })
+  claim if succeeds { @company.size == (old @company).size - 1 >= 1 }
 
   @refuse_if_over()
   found = @company.find_where(member => member.actor.name.equals_no_case_ascii(name))
@@ -200,6 +217,19 @@ pub fn Tour.perform(edit self, script: Int) -> Night {
       and review.are_takings_for(show.takings, show.audience, show.review)
   }
 
+  // The crowd is the one that was forecast, and nobody buys a ticket who can't have a seat.
+  claim if succeeds and result.show is some(show) and (old @phase) is :in_town(here) {
+    show.audience == crowd_due(old @fame, here, (old @trunk)[script])
+      and show.audience <= here.seats
+  }
+
+  // Every dollar is accounted for, and fame follows the stars.
+  claim if succeeds and result.show is some(show) {
+    @cash
+        == old @cash + show.takings.tickets - show.takings.refunds + show.takings.hat - result.wages
+      and @fame == old @fame + 4 * (show.review.stars - 3)
+  }
+
   town = @town()
   chosen = @script(script)
   production = casting.cast(chosen.play, @actors()) else fail Refusal.cannot_cast(script)
@@ -221,12 +251,14 @@ pub fn Tour.perform(edit self, script: Int) -> Night {
 pub fn Tour.skip(edit self) -> Night {
   claim if fails { identical(self, old self) }
   claim keeps_the_cuts(old @trunk, @trunk)
+  claim if succeeds { @cash == old @cash - result.wages and @fame == old @fame }
 
   @end_night(@town(), none)
 }
 
 fn Tour.end_night(edit self, take town: Town, take show: Show?) -> Night {
   claim result.show == old show
+  claim @cash == old @cash - result.wages and @fame == old @fame
   claim keeps_the_cuts(old @trunk, @trunk)
 
   var news = List<News>()

@@ -23,6 +23,23 @@ test "a night costs fuel and wages, and earns the takings" {
   expect tour.skip().news == [:new_script(3)] and tour.trunk.size == 4
 }
 
+test "a hall is never fuller than its seats, nor emptier than a tenth of them" {
+  (fame, showings, crowd) = each(
+    (29, 0, 198),
+    (30, 0, 200),
+    (31, 0, 200),
+    (500, 1, 200),
+    (-59, 0, 22),
+    (-61, 0, 20),
+    (0, 9, 20),
+  )
+
+  var tour = arrived(plain_season(2, 10))
+  tour.fame = fame
+  tour.trunk[0].showings = showings
+  expect tour.perform(0).show?.audience == crowd
+}
+
 test "a show is judged by the town's own critic, and fame follows the stars" {
   (critic, stars, fame) = each((Critic.kindly, 3, 0), (Critic.fair, 2, -4), (Critic.savage, 1, -8))
   var plain = plain_season(1, 10)
