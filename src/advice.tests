@@ -1,7 +1,7 @@
 import random
-import ./play { Genre }
+import ./play { Genre, Scene }
 import ./playwright
-import ./samples { average_actors, haunting, with_cuts }
+import ./samples { average_actors, haunting, role, scene, small_play, with_bits_cut, with_cuts }
 
 test "the obstacle is a crowded scene, or else the changes that are too quick" {
   expect obstacle(haunting(), 1) == :crowded([0, 2])
@@ -25,6 +25,83 @@ test "the advice gets any new play on stage, with any company" (seed: u8, genre:
     expect cuts.is_empty() == (casting.fewest_actors(play) <= count)
     if not cuts.is_empty() and obstacle(play, count) is :tangled(roles, _) {
       expect roles.size > count
+    }
+  }
+}
+
+test "two short scenes go before one long one" {
+  // Scenes 2 and 3 are the only ones for the Maid, and scene 1 is the only one for the King.
+  scenes = [scene([0], 20), scene([1], 3), scene([1], 3)]
+  play = Play("Lear", :tragedy, [role("King", 30), role("Maid", 30)], scenes)
+  expect shortest_cuts(play, 1) == [1, 2]
+}
+
+// The minutes and the number of scenes that a shorter version has lost.
+fn loss(play: Play, shorter: Play) -> (Int, Int) {
+  lost = play.kept_scenes().filter(at => shorter.scenes[at].is_cut)
+  (lost.sum(at => Int(play.scenes[at].minutes)), lost.size)
+}
+
+fn check_against_every_cut(play: Play, count: Size) {
+  versions = List.filled_by((1 << play.scenes.size) - 1, bits => with_bits_cut(play, bits))
+  working = versions.filter(version => {
+    version.kept_scenes().all(at => not play.scenes[at].is_cut) and casting.can_cast(version, count)
+  })
+
+  advised = shortest_cuts(play, count)
+  expect (advised is none) == working.is_empty()
+  cuts = advised else return
+  expect cuts.all(at => not play.scenes[at].is_cut) and working.has(with_cuts(play, cuts))
+  expect working.map(version => loss(play, version)).min() == loss(play, with_cuts(play, cuts))
+}
+
+test "no other cuts of a small play would lose fewer minutes, or as many in fewer scenes" {
+  for seed in 0..300 {
+    var rng = random.new(seed)
+    play = small_play(edit rng)
+    for count in 1..=3 { check_against_every_cut(play, count) }
+  }
+}
+
+test "nor would any other cuts of a generated play" {
+  var rng = random.new(2)
+  check_against_every_cut(playwright.write(edit rng, each(Genre.all)), each(2, 4))
+}
+
+// The same scenes, with everyone else written out of them.
+fn with_only(play: Play, roles: [Size]) -> Play {
+  scenes = play.scenes.map(old_scene => Scene {
+    ..old_scene,
+    roles: old_scene.roles.filter(at => roles.has(at)),
+  })
+
+  Play(play.title, play.genre, play.roles, scenes)
+}
+
+test "the roles that are blamed really can't be covered, and each of them is to blame" {
+  for seed in 0..300 {
+    var rng = random.new(seed)
+    play = small_play(edit rng)
+    for count in 1..=4 {
+      if casting.can_cast(play, count) { continue }
+      match obstacle(play, count) {
+        :crowded(scenes) => for at, written in play.scenes {
+          expect scenes.has(at) == (not written.is_cut and written.roles.size > count)
+        }
+        :tangled(roles, rushed) => {
+          expect not casting.can_cast(with_only(play, roles), count)
+          for spared in roles {
+            expect casting.can_cast(with_only(play, roles.filter(at => at != spared)), count)
+          }
+
+          for change in rushed {
+            expect play.has_on_stage(change.from, change.exit)
+            expect play.has_on_stage(change.to, change.entrance)
+            expect play.minutes_between(change.exit, change.entrance)
+              < play.roles[change.to].dressing
+          }
+        }
+      }
     }
   }
 }

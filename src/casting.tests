@@ -1,6 +1,6 @@
 import random
 import ./play { Role }
-import ./samples { average_actors, haunting, role, scene, with_cuts }
+import ./samples { average_actors, haunting, role, scene, small_play, with_cuts }
 
 test "a role is doubled when it has to be, and a cut can undo that or help" {
   expect cast(haunting(), average_actors(2)) is some(made) and made.actor_of[0] == made.actor_of[2]
@@ -20,23 +20,6 @@ test "roles go to the actors who suit them" {
 
 test "nobody doubles while an equally good actor is idle" {
   expect cast(haunting(), average_actors(3)) is some(made) and made.actor_of[0] != made.actor_of[2]
-}
-
-fn small_play(edit rng: random.Rng) -> Play {
-  var roles = List<Role>(), scenes = List<play.Scene>()
-  for _ in 0..5 {
-    roles.push(Role {
-      ..role("Role", rng.between(1, 12)),
-      style: if rng.chance(0.5) { :comic } else { :serious },
-    })
-  }
-
-  for _ in 0..rng.between(1, 7) {
-    on_stage = rng.sample<Size>([0, 1, 2, 3, 4], rng.between(1, 3))
-    scenes.push(play.Scene { ..scene(on_stage, rng.between(1, 8)), is_cut: rng.chance(0.25) })
-  }
-
-  Play("Small", :comedy, roles, scenes)
 }
 
 // A model that runs the show by the clock, and remembers what each actor last wore and until when.

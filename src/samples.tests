@@ -1,4 +1,5 @@
 // Small plays for the tests of several modules.
+import random
 import ./play { Minutes, Play, Role, Scene }
 import ./production { Actor }
 import ./season { Member, Season, Town }
@@ -30,6 +31,24 @@ pub fn haunting() -> Play {
       scene([1, 2], 12, needs: [0]),
     ],
   )
+}
+
+// Five roles in up to seven scenes, some of which are already cut.
+pub fn small_play(edit rng: random.Rng) -> Play {
+  var roles = List<Role>(), scenes = List<Scene>()
+  for _ in 0..5 {
+    roles.push(Role {
+      ..role("Role", rng.between(1, 12)),
+      style: if rng.chance(0.5) { :comic } else { :serious },
+    })
+  }
+
+  for _ in 0..rng.between(1, 7) {
+    on_stage = rng.sample<Size>([0, 1, 2, 3, 4], rng.between(1, 3))
+    scenes.push(Scene { ..scene(on_stage, rng.between(1, 8)), is_cut: rng.chance(0.25) })
+  }
+
+  Play("Small", :comedy, roles, scenes)
 }
 
 pub fn with_cuts(take play: Play, cuts: [Size]) -> Play {
