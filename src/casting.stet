@@ -1,6 +1,10 @@
 // The search for a casting. It only proposes one, and the production module has the last word.
+part proofs/casting
+
 import ./play { Play }
-import ./production { Actor, Production, find_clash }
+import ./production {
+  Actor, Production, cannot_be_cast, clashes, find_clash, is_casting, is_on_stage,
+}
 
 // A set of roles, with a bit for each position in the play.
 type Roles = Int
@@ -14,6 +18,8 @@ fn only(role: Int) -> Roles { 1 << role }
 fn has(roles: Roles, role: Int) -> Bool { (roles & only(role)) != 0 }
 
 fn remaining_roles(play: Play) -> List<Size> {
+  claim are_remaining(play, result)
+
   List
     .filled_by(play.roles.size, role => Size(role))
     .filter(role => play.minutes_on_stage(role) > 0)
@@ -21,10 +27,18 @@ fn remaining_roles(play: Play) -> List<Size> {
 
 // Returns, for each role, the others that can't be played by the same actor.
 fn rivals_of(play: Play) -> List<Roles> {
+  claim are_rivals(play, result)
+
   var rivals: List<Roles> = List.filled(play.roles.size, 0)
   for from in 0..play.roles.size {
+    invariant are_rivals(play, rivals)
+
     for to in 0..play.roles.size {
+      invariant are_rivals(play, rivals)
+
       if from != to and find_clash(play, from, to) is not none {
+        proof adding_a_role(rivals[from], to)
+        proof adding_a_role(rivals[to], from)
         rivals[from] |= only(to)
         rivals[to] |= only(from)
       }
@@ -84,10 +98,28 @@ pub fn fewest_actors(play: Play) -> Size {
 // Returns how well the actor would do with each set of these roles, or none for a set that one
 // actor can't play. A set's bits are positions in `roles`.
 fn merits(play: Play, roles: [Size], rivals: [Roles], actor: Actor) -> List<Int?> {
+  proved require are_known(roles, rivals)
+  claim rates_what_fits(roles, rivals, result)
+
   var merit: List<Int?> = [0], in_play: List<Roles> = [0], sizes: List<Int> = [0]
-  for role in roles {
+  for at, role in roles {
+    invariant merit.size == 1 << at and in_play.size == merit.size
+    invariant every set, rating in merit {
+      (rating is not none) == can_double(roles[..at], rivals, set)
+    }
+
+    invariant every set, members in in_play { members == members_of(roles[..at], set) }
+
     worth = play.minutes_on_stage(role) * actor.skill(play.roles[role].style)
+    prove roles[..at + 1][..at] == roles[..at]
     for set in 0..merit.size {
+      invariant merit.size == (1 << at) + set and in_play.size == merit.size
+      invariant every done, rating in merit {
+        (rating is not none) == can_double(roles[..at + 1], rivals, done)
+      }
+
+      invariant every done, members in in_play { members == members_of(roles[..at + 1], done) }
+
       fits = (in_play[set] & rivals[role]) == 0
       cost = doubling_cost * sizes[set]
       merit.push(if fits { merit[set].map(before => before + worth - cost) } else { none })
@@ -103,6 +135,8 @@ fn merits(play: Play, roles: [Size], rivals: [Roles], actor: Actor) -> List<Int?
 data Cover { merit: Int, share: Roles }
 
 fn add_actor(covers: [Cover?], merit_of: [Int?]) -> List<Cover?> {
+  claim extends(covers, merit_of, result)
+
   var next: List<Cover?> = List.filled(covers.size, none)
   for share, own_merit in merit_of {
     own = own_merit else continue
@@ -121,6 +155,7 @@ fn add_actor(covers: [Cover?], merit_of: [Int?]) -> List<Cover?> {
 // Returns the casting that best suits the actors' skills, or none if the play can't be cast.
 pub fn cast(play: Play, actors: [Actor]) -> Production? {
   claim if result is some(made) { made.play == play and made.actors == actors }
+  claim if result is none { cannot_be_cast(play, actors.size) }
 
   roles = remaining_roles(play)
   rivals = rivals_of(play)
@@ -128,11 +163,19 @@ pub fn cast(play: Play, actors: [Actor]) -> Production? {
   nobody[0] = Cover { merit: 0, share: 0 }
   var covers: List<List<Cover?>> = [nobody]
   for at, actor in actors {
-    covers.push(add_actor(covers[at], merits(play, roles, rivals, actor)))
+    invariant covers.size == at + 1 and misses_nothing(roles, rivals, actors.size, at, covers[at])
+
+    merit_of = merits(play, roles, rivals, actor)
+    covers.push(add_actor(covers[at], merit_of))
+    proof one_more_actor(roles, rivals, actors.size, at, covers[at], merit_of, covers[at + 1])
   }
 
   var left = only(roles.size) - 1
-  if covers[actors.size][left] is none { return none }
+  if covers[actors.size][left] is none {
+    proof no_cover_no_sharing(roles, rivals, actors.size, covers[actors.size])
+    proof no_sharing_no_casting(play, roles, rivals, actors.size)
+    return none
+  }
 
   var actor_of: List<Size?> = List.filled(play.roles.size, none)
   for actor in reverse 0..actors.size {

@@ -24,7 +24,24 @@ pub type Production {
   claim nobody_meets_themselves(@play, @actor_of)
   claim every_change_fits(@play, @actor_of)
 
-spec fn is_on_stage(play: Play, role: Int, scene: Int) -> Bool {
+// This many actors could perform the play like this, without breaking any rule.
+pub spec fn is_casting(play: Play, actor_count: Int, actor_of: [Size?]) -> Bool {
+  actor_of.size == play.roles.size
+    and is_fully_cast(play, actor_count, actor_of)
+    and nobody_meets_themselves(play, actor_of)
+    and every_change_fits(play, actor_of)
+}
+
+pub spec fn cannot_be_cast(play: Play, actor_count: Int) -> Bool {
+  every actor_of: List<Size?> { not is_casting(play, actor_count, actor_of) }
+}
+
+// An actor who plays the first role can't go on to play the second.
+pub spec fn clashes(play: Play, from: Int, to: Int) -> Bool {
+  ever_meet(play, from, to) or not has_time_to_change(play, from, to)
+}
+
+pub spec fn is_on_stage(play: Play, role: Int, scene: Int) -> Bool {
   0 <= scene < play.scenes.size
     and not play.scenes[scene].is_cut
     and any other in play.scenes[scene].roles { other == role }
@@ -81,7 +98,7 @@ pub type Clash = same_scene(Size) | too_quick(exit: Size, entrance: Size)
 // This only looks at changes from the first role into the second.
 pub fn find_clash(play: Play, from: Size, to: Size) -> Clash? {
   require to < play.roles.size
-  claim (result is none) == (not ever_meet(play, from, to) and has_time_to_change(play, from, to))
+  claim (result is not none) == clashes(play, from, to)
 
   for at in 0..play.scenes.size {
     if play.has_on_stage(from, at) and play.has_on_stage(to, at) { return :same_scene(at) }
@@ -107,11 +124,7 @@ spec fn ever_meet(play: Play, first: Int, second: Int) -> Bool {
 
 // Returns none if the casting breaks a rule.
 pub fn Production.of(play: Play, actors: [Actor], actor_of: [Size?]) -> Production? {
-  claim (result is not none)
-    == (actor_of.size == play.roles.size
-      and is_fully_cast(play, actors.size, actor_of)
-      and nobody_meets_themselves(play, actor_of)
-      and every_change_fits(play, actor_of))
+  claim (result is not none) == is_casting(play, actors.size, actor_of)
   claim if result is some(made) {
     made.play == play and made.actors == actors and made.actor_of == actor_of
   }

@@ -1,7 +1,7 @@
 // The state of a tour, and the moves that the player can make.
 import ./casting
 import ./play { Play, is_revision }
-import ./production { Actor, Production }
+import ./production { Actor, Production, cannot_be_cast }
 import ./review { Review, Takings }
 import ./season { Member, Season, Town }
 
@@ -195,6 +195,11 @@ pub fn Tour.set_cuts(edit self, script: Int, scenes: [Int], is_cut: Bool) {
 pub fn Tour.perform(edit self, script: Int) -> Night {
   claim if fails { identical(self, old self) }
   claim keeps_the_cuts(old @trunk, @trunk)
+
+  // The curtain stays down for want of a cast only if these actors have no way to play it.
+  claim if fails Refusal.cannot_cast(_) {
+    0 <= script < @trunk.size and cannot_be_cast(@trunk[script].play, @company.size)
+  }
 
   // What's staged is the play as it's cut now, by the people who are on the bus now. Being a
   // Production, it keeps the rules of casting.

@@ -1,0 +1,240 @@
+// Why the search never overlooks a casting.
+part of casting
+
+spec fn is_set(roles: Int) -> Bool { 0 <= roles < 1 << 12 }
+
+spec fn holds(roles: Int, role: Int) -> Bool { 0 <= role < 12 and (roles & (1 << role)) != 0 }
+
+proof fn adding_a_role(roles: Int, role: Int) {
+  require is_set(roles), 0 <= role < 12
+  claim is_set(roles | (1 << role))
+  claim every other in 0..12 {
+    holds(roles | (1 << role), other) == (holds(roles, other) or other == role)
+  }
+}
+
+proof fn staying_apart(roles: Int, role: Int, rivals: Int) {
+  require is_set(roles), is_set(rivals), 0 <= role < 12
+  require (roles & rivals) == 0, not holds(rivals, role)
+  claim ((roles | (1 << role)) & rivals) == 0
+}
+
+spec fn are_remaining(play: Play, roles: [Size]) -> Bool {
+  roles.size <= play.roles.size and every role in roles {
+    role < play.roles.size and any scene in 0..play.scenes.size { is_on_stage(play, role, scene) }
+  }
+}
+
+// No two roles are called rivals unless they really clash.
+spec fn are_rivals(play: Play, rivals: [Roles]) -> Bool {
+  rivals.size == play.roles.size and every role, others in rivals {
+    is_set(others) and every other in 0..rivals.size {
+      if holds(others, other) {
+        other != role and (clashes(play, role, other) or clashes(play, other, role))
+      }
+    }
+  }
+}
+
+spec fn are_known(roles: [Size], rivals: [Roles]) -> Bool {
+  roles.size <= 12
+    and rivals.size <= 12
+    and (every role in roles { role < rivals.size })
+    and every others in rivals { is_set(others) }
+}
+
+// A casting as the search sees it: each of these roles has an actor, and rivals have different
+// ones.
+spec fn is_sharing(roles: [Size], rivals: [Roles], actor_count: Int, actor_of: [Size?]) -> Bool {
+  actor_of.size == rivals.size
+    and (every role in roles {
+      role < rivals.size and actor_of[role] is some(actor) and actor < actor_count
+    })
+    and every role in roles {
+      every other in roles {
+        if holds(rivals[role], other) { actor_of[role] != actor_of[other] }
+      }
+    }
+}
+
+spec fn cannot_be_shared(roles: [Size], rivals: [Roles], actor_count: Int) -> Bool {
+  every actor_of: List<Size?> { not is_sharing(roles, rivals, actor_count, actor_of) }
+}
+
+proof fn no_sharing_no_casting(play: Play, roles: [Size], rivals: [Roles], actor_count: Int) {
+  require are_remaining(play, roles),
+    are_rivals(play, rivals),
+    cannot_be_shared(roles, rivals, actor_count)
+  claim cannot_be_cast(play, actor_count)
+
+  prove every actor_of: List<Size?> {
+    if is_casting(play, actor_count, actor_of) { is_sharing(roles, rivals, actor_count, actor_of) }
+  }
+}
+
+// From here on, `set` has a bit for each position in `roles`, as it does in `merits`.
+spec fn members_of(roles: [Size], set: Int) -> Int {
+  claim is_set(result)
+
+  role = roles.last() else return 0
+  earlier = roles[..roles.size - 1]
+  if set < 1 << earlier.size or role >= 12 { return members_of(earlier, set) }
+  members_of(earlier, set - (1 << earlier.size)) | (1 << role)
+}
+
+spec fn can_double(roles: [Size], rivals: [Roles], set: Int) -> Bool {
+  role = roles.last() else return true
+  earlier = roles[..roles.size - 1]
+  if set < 1 << earlier.size { return can_double(earlier, rivals, set) }
+  rest = set - (1 << earlier.size)
+  can_double(earlier, rivals, rest)
+    and role < rivals.size
+    and (members_of(earlier, rest) & rivals[role]) == 0
+}
+
+spec fn rates_what_fits(roles: [Size], rivals: [Roles], merit_of: [Int?]) -> Bool {
+  merit_of.size == 1 << roles.size
+    and every set, rating in merit_of { (rating is not none) == can_double(roles, rivals, set) }
+}
+
+spec fn extends(covers: [Cover?], merit_of: [Int?], next: [Cover?]) -> Bool {
+  next.size == covers.size and every share, rating in merit_of {
+    every others, cover in covers {
+      if rating is not none and cover is not none and (others & share) == 0 {
+        0 <= (others | share) < next.size and next[others | share] is not none
+      }
+    }
+  }
+}
+
+// The set of roles that a casting gives to the actors in `from..to`.
+spec fn given_to(roles: [Size], actor_of: [Size?], from: Int, to: Int) -> Int {
+  claim 0 <= result < 1 << roles.size
+
+  role = roles.last() else return 0
+  earlier = roles[..roles.size - 1]
+  is_given = role < actor_of.size and actor_of[role] is some(actor) and from <= actor < to
+  given_to(earlier, actor_of, from, to) + if is_given { 1 << earlier.size } else { 0 }
+}
+
+proof fn everybody_has_everything(roles: [Size], actor_of: [Size?], actor_count: Int) {
+  require every role in roles {
+    role < actor_of.size and actor_of[role] is some(actor) and actor < actor_count
+  }
+
+  claim given_to(roles, actor_of, 0, actor_count) == (1 << roles.size) - 1
+}
+
+proof fn top_bit(a: Int, b: Int, size: Int) {
+  require 0 <= size < 12, 0 <= a < 1 << size, 0 <= b < 1 << size, (a & b) == 0
+  claim ((a + (1 << size)) & b) == 0 and ((a + (1 << size)) | b) == (a | b) + (1 << size)
+  claim (a & (b + (1 << size))) == 0 and (a | (b + (1 << size))) == (a | b) + (1 << size)
+}
+
+proof fn shares_add_up(roles: [Size], actor_of: [Size?], actor: Int) {
+  require roles.size <= 12, actor >= 0
+
+  spec others = given_to(roles, actor_of, 0, actor)
+  spec share = given_to(roles, actor_of, actor, actor + 1)
+  claim (others & share) == 0 and (others | share) == given_to(roles, actor_of, 0, actor + 1)
+
+  if roles.size > 0 {
+    earlier = roles[..roles.size - 1]
+    shares_add_up(earlier, actor_of, actor)
+    top_bit(
+      given_to(earlier, actor_of, 0, actor),
+      given_to(earlier, actor_of, actor, actor + 1),
+      earlier.size,
+    )
+  }
+}
+
+proof fn a_share_can_be_doubled(
+  roles: [Size],
+  rivals: [Roles],
+  actor_count: Int,
+  actor_of: [Size?],
+  actor: Size,
+  done: Int,
+) {
+  require are_known(roles, rivals),
+    is_sharing(roles, rivals, actor_count, actor_of),
+    0 <= done <= roles.size
+  decreases done
+
+  spec share = given_to(roles[..done], actor_of, actor, actor + 1)
+  claim can_double(roles[..done], rivals, share)
+  claim every role in roles {
+    if actor_of[role] == actor { (members_of(roles[..done], share) & rivals[role]) == 0 }
+  }
+
+  if done > 0 {
+    a_share_can_be_doubled(roles, rivals, actor_count, actor_of, actor, done - 1)
+    earlier = roles[..done - 1]
+    prove roles[..done][..done - 1] == earlier
+    before = members_of(earlier, given_to(earlier, actor_of, actor, actor + 1))
+    last = roles[done - 1]
+    if actor_of[last] == actor {
+      prove members_of(roles[..done], share) == before | (1 << last)
+      prove every role in roles {
+        if actor_of[role] == actor { ((before | (1 << last)) & rivals[role]) == 0 }
+      } by {
+        staying_apart(before, last, rivals[role])
+      }
+    }
+  }
+}
+
+// Whatever any casting gives to the first `done` actors, the search has a way for them to cover.
+spec fn misses_nothing(
+  roles: [Size],
+  rivals: [Roles],
+  actor_count: Int,
+  done: Int,
+  covers: [Cover?],
+) -> Bool {
+  covers.size == 1 << roles.size and every actor_of: List<Size?> {
+    if is_sharing(roles, rivals, actor_count, actor_of) {
+      covers[given_to(roles, actor_of, 0, done)] is not none
+    }
+  }
+}
+
+proof fn one_more_actor(
+  roles: [Size],
+  rivals: [Roles],
+  actor_count: Int,
+  actor: Size,
+  covers: [Cover?],
+  merit_of: [Int?],
+  next: [Cover?],
+) {
+  require are_known(roles, rivals), misses_nothing(roles, rivals, actor_count, actor, covers)
+  require rates_what_fits(roles, rivals, merit_of), extends(covers, merit_of, next)
+  claim misses_nothing(roles, rivals, actor_count, actor + 1, next)
+
+  prove every actor_of: List<Size?> {
+    if is_sharing(roles, rivals, actor_count, actor_of) {
+      next[given_to(roles, actor_of, 0, actor + 1)] is not none
+    }
+  } by {
+    shares_add_up(roles, actor_of, actor)
+    a_share_can_be_doubled(roles, rivals, actor_count, actor_of, actor, roles.size)
+    prove merit_of[given_to(roles, actor_of, actor, actor + 1)] is not none
+    prove covers[given_to(roles, actor_of, 0, actor)] is not none
+  }
+}
+
+proof fn no_cover_no_sharing(roles: [Size], rivals: [Roles], actor_count: Int, covers: [Cover?]) {
+  require misses_nothing(roles, rivals, actor_count, actor_count, covers),
+    covers[(1 << roles.size) - 1] is none
+  claim cannot_be_shared(roles, rivals, actor_count)
+
+  prove every actor_of: List<Size?> {
+    if is_sharing(roles, rivals, actor_count, actor_of) {
+      given_to(roles, actor_of, 0, actor_count) == (1 << roles.size) - 1
+    }
+  } by {
+    everybody_has_everything(roles, actor_of, actor_count)
+  }
+}
