@@ -50,27 +50,45 @@ fn rivals_of(play: Play) -> List<Roles> {
 
 // `given` has the roles that each actor holds so far.
 fn can_share_out(roles: [Size], rivals: [Roles], edit given: [Roles]) -> Bool {
+  proved require are_known(roles, rivals) and idle_actors_are_last(given)
+  claim if not result {
+    given == old given and is_dead_end(roles, rivals, old given, (old given).size)
+  }
+
   role = roles.first() else return true
   for actor in 0..given.size {
+    invariant given == old given and every earlier in 0..actor { given[earlier] != 0 }
+    invariant is_dead_end(roles, rivals, old given, actor)
+
     held = given[actor]
     if (held & rivals[role]) != 0 { continue }
+    proof adding_a_role(held, role)
     given[actor] = held | only(role)
     if can_share_out(roles[1..], rivals, edit given) { return true }
+    proof one_actor_ruled_out(roles, rivals, old given, actor, given)
     given[actor] = held
 
     // The actors after this one have no roles either, so they'd do no better.
-    if held == 0 { break }
+    if held == 0 {
+      proof idle_actors_are_alike(roles, rivals, given, actor)
+      break
+    }
   }
 
   false
 }
 
 fn can_cover(roles: [Size], rivals: [Roles], actor_count: Size) -> Bool {
+  proved require are_known(roles, rivals)
+  claim if not result { cannot_be_shared(roles, rivals, actor_count) }
+
   var given: List<Roles> = List.filled(actor_count, 0)
   can_share_out(roles, rivals, edit given)
 }
 
 pub fn can_cast(play: Play, actor_count: Size) -> Bool {
+  claim if not result { cannot_be_cast(play, actor_count) }
+
   can_cover(remaining_roles(play), rivals_of(play), actor_count)
 }
 
@@ -80,6 +98,8 @@ pub fn tangle(play: Play, actor_count: Size) -> List<Size> {
   rivals = rivals_of(play)
   var roles = remaining_roles(play)
   for role in remaining_roles(play) {
+    invariant are_known(roles, rivals)
+
     others = roles.filter(other => other != role)
     if not can_cover(others, rivals, actor_count) { roles = others }
   }
@@ -88,10 +108,18 @@ pub fn tangle(play: Play, actor_count: Size) -> List<Size> {
 }
 
 pub fn fewest_actors(play: Play) -> Size {
+  claim every fewer in 0..result { cannot_be_cast(play, fewer) }
+
   roles = remaining_roles(play)
   rivals = rivals_of(play)
   var count: Size = 0
-  while not can_cover(roles, rivals, count) { count += 1 }
+  while not can_cover(roles, rivals, count) {
+    invariant every fewer in 0..count { cannot_be_cast(play, fewer) }
+
+    proof no_sharing_no_casting(play, roles, rivals, count)
+    count += 1
+  }
+
   count
 }
 

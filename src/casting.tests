@@ -1,6 +1,7 @@
 import random
-import ./play { Role }
-import ./samples { average_actors, haunting, role, scene, small_play, with_cuts }
+import ./play { Genre, Role }
+import ./playwright
+import ./samples { average_actors, haunting, role, scene, small_play, with_bits_cut, with_cuts }
 
 test "a role is doubled when it has to be, and a cut can undo that or help" {
   expect cast(haunting(), average_actors(2)) is some(made) and made.actor_of[0] == made.actor_of[2]
@@ -79,5 +80,21 @@ test "the search agrees with trying every casting on the night" {
       best = working.map(casting => model_merit(play, actors, casting)).max()
       expect best == model_merit(play, actors, chosen)
     }
+  }
+}
+
+test "a generated play, however it's cut, can be cast with as many actors as it's said to need" (
+  seed: Int,
+  genre: Genre,
+  cuts: u16,
+) {
+  var rng = random.new(seed)
+  play = with_bits_cut(playwright.write(edit rng, genre), cuts)
+  needed = fewest_actors(play)
+  made = cast(play, average_actors(needed)) else panic("it needs more than it said")
+  expect survives_the_night(play, made.actor_of.map(actor => Int(actor else 0)))
+  expect can_cast(play, needed)
+  if needed > 0 {
+    expect cast(play, average_actors(needed - 1)) is none and not can_cast(play, needed - 1)
   }
 }

@@ -72,6 +72,85 @@ proof fn no_sharing_no_casting(play: Play, roles: [Size], rivals: [Roles], actor
   }
 }
 
+// The backtracking search, `can_share_out`.
+
+spec fn idle_actors_are_last(given: [Roles]) -> Bool {
+  every actor, held in given {
+    is_set(held) and every later in actor..given.size {
+      if held == 0 { given[later] == 0 }
+    }
+  }
+}
+
+// The actors can take on these roles as well as the ones that they've been given.
+spec fn completes(roles: [Size], rivals: [Roles], given: [Roles], actor_of: [Size?]) -> Bool {
+  is_sharing(roles, rivals, given.size, actor_of) and every role in roles {
+    actor_of[role] is some(actor) and (given[actor] & rivals[role]) == 0
+  }
+}
+
+// There's no way on in which the first role goes to one of the first `tried` actors.
+spec fn is_dead_end(roles: [Size], rivals: [Roles], given: [Roles], tried: Int) -> Bool {
+  roles.size > 0 and every actor_of: List<Size?> {
+    if completes(roles, rivals, given, actor_of) {
+      actor_of[roles[0]] is some(actor) and actor >= tried
+    }
+  }
+}
+
+proof fn one_actor_ruled_out(
+  roles: [Size],
+  rivals: [Roles],
+  given: [Roles],
+  actor: Size,
+  next: [Roles],
+) {
+  require are_known(roles, rivals), idle_actors_are_last(given), actor < given.size
+  require is_dead_end(roles, rivals, given, actor)
+  require next == given.with_item_at(actor, given[actor] | (1 << roles[0]))
+  require is_dead_end(roles[1..], rivals, next, next.size)
+  claim is_dead_end(roles, rivals, given, actor + 1)
+
+  prove every actor_of: List<Size?> {
+    if completes(roles, rivals, given, actor_of) and actor_of[roles[0]] == actor {
+      completes(roles[1..], rivals, next, actor_of)
+    }
+  } by {
+    prove every role in roles {
+      if actor_of[role] == actor { (next[actor] & rivals[role]) == 0 }
+    } by {
+      staying_apart(given[actor], roles[0], rivals[role])
+    }
+  }
+}
+
+spec fn swapped(actor_of: [Size?], first: Size, second: Size) -> List<Size?> {
+  actor_of.map(actor => if actor == first {
+    some(second)
+  } else if actor == second {
+    some(first)
+  } else {
+    actor
+  })
+}
+
+// If a later idle actor could take the role, the two could swap all of their parts.
+proof fn idle_actors_are_alike(roles: [Size], rivals: [Roles], given: [Roles], actor: Size) {
+  require idle_actors_are_last(given), actor < given.size, given[actor] == 0
+  require is_dead_end(roles, rivals, given, actor + 1)
+  claim is_dead_end(roles, rivals, given, given.size)
+
+  prove every actor_of: List<Size?> { not completes(roles, rivals, given, actor_of) } by {
+    if completes(roles, rivals, given, actor_of) and actor_of[roles[0]] is some(later) {
+      prove given[later] == 0
+      prove completes(roles, rivals, given, swapped(actor_of, actor, later))
+      prove swapped(actor_of, actor, later)[roles[0]] == actor
+    }
+  }
+}
+
+// The search for the best casting, `cast`.
+
 // From here on, `set` has a bit for each position in `roles`, as it does in `merits`.
 spec fn members_of(roles: [Size], set: Int) -> Int {
   claim is_set(result)
