@@ -32,3 +32,12 @@ test "six actors have to double up, and can usually manage it" {
   expect plays.all(play => play.roles.size > 6)
   expect plays.count(play => casting.fewest_actors(play) <= 6) > plays.size * 3 / 4
 }
+
+// Otherwise a critic could complain of a cut that the player never made, or of one hole twice.
+test "a new play has no cuts, and no scene needs another twice" {
+  for play in many_plays() {
+    for scene in play.scenes {
+      expect not scene.is_cut and Set.of(scene.needs).size == scene.needs.size
+    }
+  }
+}

@@ -1,6 +1,6 @@
 import ./casting
 import ./production { Actor }
-import ./samples { average_actors, haunting, whodunit, with_cuts }
+import ./samples { average_actors, haunting, role, scene, whodunit, with_cuts }
 
 fn review_of(cuts: [Size], critic: Critic = :fair) -> Review {
   show = casting.cast(with_cuts(haunting(), cuts), average_actors(3))
@@ -54,4 +54,18 @@ test "each hole costs stars, and the script is marked on the appeal that remains
   show = casting.cast(with_cuts(whodunit(), [0]), average_actors(1)) else panic("one role")
   expect review(show, :kindly).holes.size == 2 and review(show, :kindly).kept_percent == 80
   expect Critic.all.map(critic => Int(review(show, critic).stars)) == [3, 2, 1]
+}
+
+test "the acting is the average skill in each role's style, minute for minute" {
+  actors = [1, 2, 5].map(serious => Actor { name: "Actor", comic: 4, serious })
+  show = Production.of(haunting(), actors, [0, 1, 2]) else panic("nobody doubles")
+
+  // The Ghost is on for 10 minutes, the Maid for 28 and the Knight for 12.
+  expect review(show, :fair).acting_tenths == 10 * (10 * 1 + 28 * 2 + 12 * 5) / 50
+}
+
+test "a cut loses the scene's own appeal" {
+  scenes = [play.Scene { ..scene([0], 30), appeal: 1 }, play.Scene { ..scene([0], 5), appeal: 4 }]
+  whole = Play("Two", :comedy, [role("Fool", 1)], scenes)
+  expect kept_percent(with_cuts(whole, [0])) == 80 and kept_percent(with_cuts(whole, [1])) == 20
 }

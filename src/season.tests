@@ -13,3 +13,16 @@ test "a summer has six actors, ten nights, and no name used twice" (seed: Int) {
 test "a seed gives the same summer again, and another seed doesn't" {
   expect draw(7) == draw(7) and draw(7) != draw(8)
 }
+
+test "four of nights 4 to 9 have an actor for hire, at four nights' wages" (seed: Int) {
+  recruits = draw(seed).roads.map(choice => choice.filter_map(town => town.recruit))
+  expect recruits[3..9].count(found => found.size == 1) == 4
+  expect recruits.sum(found => found.size) == 4
+  expect recruits.all(found => found.all(recruit => recruit.fee == 4 * recruit.member.wage))
+}
+
+test "a summer can be started, and leads to the Harvest Festival" (seed: Int) {
+  season = draw(seed)
+  expect season.roads[0].all(town => town.fuel <= 120)
+  expect season.roads[9][0].name == "the Harvest Festival"
+}

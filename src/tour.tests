@@ -79,6 +79,22 @@ test "whoever can't be paid walks out" {
   expect tour.cash == 20 and tour.company.size == 2 and tour.phase is :on_the_road
 }
 
+test "the longest-serving are paid first, and the last dollar can go to someone cheaper" {
+  var plain = plain_season(4, 10)
+  for at, wage in [60, 41, 40, 1] { plain.company[at].wage = wage }
+  var tour = arrived(plain)
+  night = tour.skip()
+  expect night.news == [:unpaid("Actor 2"), :unpaid("Actor 4")] and night.wages == 100
+  expect tour.cash == 0 and tour.actors().map(actor => actor.name) == ["Actor 1", "Actor 3"]
+}
+
+test "the last dollar can be spent on fuel" {
+  var tour = arrived(plain_season(2, 40))
+  _ = tour.skip()
+  tour.go(0)
+  expect tour.cash == 0
+}
+
 test "a tour ends after its last night, without fuel, or without actors" {
   (season, ending) = each(
     (plain_season(2, 50, nights: 1), Ending.finished),
@@ -116,6 +132,30 @@ test "the company shrinks, but the last two stay to the end" {
   }
 
   expect sizes == [6, 6, 5, 4, 4, 3, 2, 2, 2, 2] and tour.phase == :over(:finished)
+}
+
+test "notices and new scripts come after their nights, and the scripts are the season's next" {
+  var plain = plain_season(9, 0)
+  for edit choice in plain.roads { choice[0].fuel = 0 }
+  plain.plays = season.draw(1).plays
+  var tour = Tour(plain), notices = List<Int>(), scripts = List<Int>()
+  for number in 1..=10 {
+    tour.go(0)
+    news = tour.skip().news
+    if news.any(item => item is :gave_notice(_)) { notices.push(number) }
+    if news.any(item => item is :new_script(_)) { scripts.push(number) }
+  }
+
+  expect notices == [1, 2, 4, 5, 7, 8] and scripts == [2, 4, 6, 8]
+  expect tour.trunk.map(script => script.play) == plain.plays
+}
+
+test "a show counts toward its own play, and each role toward whoever played it" {
+  var tour = arrived(plain_season(2, 10))
+  _ = tour.perform(1)
+  expect tour.trunk.map(script => Int(script.showings)) == [0, 1, 0]
+  expect tour.company.map(member => Int(member.roles_played)) == [2, 1]
+  expect tour.score() == 324 + 20 * 4
 }
 
 fn with_recruit(fee: Size) -> Tour {
