@@ -1,0 +1,52 @@
+import ./samples { average_actors, haunting, role, scene, whodunit, with_cuts }
+
+test "the summary warns of every hole, and of a cut ending" {
+  expect summary(with_cuts(whodunit(), [0, 1]), 4) == """
+    Whodunit has 3 of its 5 scenes, and runs 64 minutes. It needs 1 actor, and you
+    have 4.
+      Plot hole: Without 1, nobody knows in 3 that the Colonel is dead.
+      Plot hole: Without 2, nobody knows in 4 that the butler limps.
+      Plot hole: Without 1, nobody knows in 5 that the Colonel is dead.
+      Plot hole: Without 2, nobody knows in 5 that the butler limps.
+
+    """
+
+  expect summary(with_cuts(whodunit(), [4]), 4).ends_with("have 4.\n  It has no ending.\n")
+}
+
+test "a script says what each scene needs, and which remaining ones need it" {
+  notes = script(with_cuts(whodunit(), [3]), 1).lines().filter(line => line.contains("["))
+  expect notes.map(line => Text(line.trim())) == [
+    "[1 on stage; sets up 3 and 5]",
+    "[1 on stage; sets up 5]",
+    "[1 on stage; needs 1]",
+    "[1 on stage; needs 2]",
+    "[1 on stage; needs 1 and 2]",
+  ]
+}
+
+test "the cast list leaves out cut scenes, and the roles that went with them" {
+  expect cast_list(with_cuts(haunting(), [0]), average_actors(1)) == """
+    Role       Style    Dress     2  3
+    Maid       serious     1m     #  #
+    Knight     serious    10m     .  #
+    (minutes)                     6 12
+
+    There are too many people on stage in scene 3 for 1 actor.
+
+    """
+}
+
+test "a tangle needn't involve a quick change" {
+  roles = [role("Tom", 1), role("Dick", 1), role("Harry", 1)]
+  triangle = Play("Three", :comedy, roles, [scene([0, 1], 5), scene([1, 2], 5), scene([0, 2], 5)])
+  expect obstacle(triangle, 2)
+    == "2 actors can't cover Tom, Dick and Harry. Too many of them share scenes.\n"
+}
+
+test "a hint is a command for that play, unless it needs no cuts or none would help" {
+  expect hint(haunting(), 1, 1).ends_with("suggests:\ncut b 1 3\n")
+  expect hint(haunting(), 1, 2) == "It can be cast as it stands.\n"
+  expect hint(with_cuts(haunting(), [1]), 1, 1)
+    == "No more cutting will help. Start afresh with: restore b\n"
+}

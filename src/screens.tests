@@ -1,0 +1,105 @@
+// A player decides by what's printed, so these tests hold whole screens.
+import ./production { Actor }
+import ./samples { plain_season, whodunit }
+import ./season { Member }
+
+// Play A can't be cast, B has two holes, and the first town has an actor for hire.
+fn troubled_tour() -> Tour {
+  var plain = plain_season(2, 10, nights: 2)
+  plain.plays[1] = whodunit()
+  zed = Member { actor: Actor { name: "Zed", comic: 1, serious: 5 }, quirk: "mumbles", wage: 9 }
+  plain.roads[0][0].recruit = Recruit { member: zed, fee: 36 }
+  plain.roads[0][1] = Town {
+    name: "Far Off",
+    fuel: 500,
+    seats: 90,
+    taste: :comedy,
+    critic: :savage,
+  }
+
+  var tour = Tour(plain)
+  tour.set_cuts(0, [1], true)
+  tour.set_cuts(1, [0], true)
+  tour
+}
+
+test "the road shows each town's terms, and marks just the plays that can't be cast" {
+  expect look(troubled_tour()) == """
+    == Night 1 of 10: on the road =================================================
+    $120 in the box, fame 0, 2 actors on $20 a night.
+
+       Town         Fuel  Seats  Likes    Critic
+    1  Much Mumble   $20    200  tragedy  fair
+    2  Far Off      $500     90  comedy   savage
+    In Much Mumble, Zed (comic 1, serious 5) would join for $36, and then $9 a
+    night.
+
+       Play          Genre    Min  Needs  Holes  Shown
+    A  The Haunting  tragedy   24  (!) 3      0      0
+    B  Whodunit      mystery   86      1      2      0
+    C  The Haunting  tragedy   32      2      0      0
+
+    Where to? (go 1, read a, company, help)
+
+    """
+}
+
+test "a town forecasts each play's crowd" {
+  var tour = troubled_tour()
+  tour.go(0)
+  expect look(tour) == """
+    == Night 1 of 10: Much Mumble =================================================
+    $100 in the box, fame 0, 2 actors on $20 a night.
+    The hall seats 200, the town likes tragedy, and its critic is fair.
+    Zed (comic 1, serious 5) would join for $36, and then $9 a night. (hire)
+
+       Play          Genre    Min  Needs  Holes  Shown  Crowd
+    A  The Haunting  tragedy   24  (!) 3      0      0    140
+    B  Whodunit      mystery   86      1      2      0    100
+    C  The Haunting  tragedy   32      2      0      0    140
+
+    What's on tonight? (read a, cast a, cut a 3, hint a, perform a)
+
+    """
+}
+
+test "the player is told who is leaving, and the scrapbook has each night and the score" {
+  var tour = troubled_tour()
+  tour.go(0)
+  _ = tour.hire()
+  first = tour.perform(1)
+  expect evening(tour, first)
+    .contains("You pay $29 in wages.\nZed is worn out, and will leave after one more night.\n")
+  expect company(tour) == """
+    Actor    Comic  Serious  Wage  Roles
+    Actor 1  ***    ***       $10      0  pauses
+    Actor 2  ***    ***       $10      0  pauses
+    Zed      *      *****      $9      1  LEAVES after the next night
+
+    """
+
+  tour.go(0)
+  last = tour.skip()
+  expect evening(tour, last) == """
+    The theater stays dark.
+    You pay $29 in wages.
+    Zed hands back the wigs, and catches the train home.
+
+    == The end of the tour ========================================================
+    1  Much Mumble  Whodunit  ***  $266
+    2  Much Mumble  (dark)
+
+    With $252 and fame 0, you score 252.
+    The festival lights go out, and the bus turns for home.
+    You'll be remembered as a Public Nuisance.
+
+    """
+}
+
+test "a tour that ends early says why" {
+  (wage, story) = each((41, "no money for fuel"), (101, "The last actor has gone"))
+  var tour = Tour(plain_season(2, wage))
+  tour.go(0)
+  _ = tour.skip()
+  expect look(tour).contains(story)
+}
