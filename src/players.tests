@@ -5,14 +5,15 @@ import ./commands
 import ./game
 import ./play { Play }
 import ./prose { letter }
-import ./samples { with_bits_cut }
+import ./samples { reports_the_holes, with_bits_cut }
 import ./screens
 import ./season
 import ./tour { Tour }
 
-fn say(edit tour: Tour, line: Str) {
+fn say(edit tour: Tour, line: Str) -> Text {
   reply = game.respond(edit tour, line) else panic("no reply")
   for row in reply.text.lines() { expect row.size < 80 }
+  reply.text
 }
 
 // A rough guess at how a play would go down.
@@ -33,19 +34,20 @@ fn careful_version(play: Play, actor_count: Size) -> Play {
 }
 
 fn stage(edit tour: Tour, script: Int, version: Play) {
-  say(edit tour, "restore {letter(script)}")
+  _ = say(edit tour, "restore {letter(script)}")
   for at, scene in version.scenes {
-    if scene.is_cut { say(edit tour, "cut {letter(script)} {at + 1}") }
+    if scene.is_cut { _ = say(edit tour, "cut {letter(script)} {at + 1}") }
   }
 
-  for verb in ["read", "cast", "hint", "perform"] { say(edit tour, "{verb} {letter(script)}") }
+  for verb in ["read", "cast", "hint"] { _ = say(edit tour, "{verb} {letter(script)}") }
+  expect reports_the_holes(say(edit tour, "perform {letter(script)}"), version)
 }
 
 fn careful_night(edit tour: Tour) {
   road =
     tour.roads().find_max_by(town => (town.fuel <= tour.cash, town.recruit is not none, town.seats))
-  say(edit tour, "go {(road else panic("no road")) + 1}")
-  say(edit tour, "hire")
+  _ = say(edit tour, "go {(road else panic("no road")) + 1}")
+  _ = say(edit tour, "hire")
   :in_town(town) = tour.phase else panic("the bus didn't arrive")
   versions = tour.trunk.map(script => careful_version(script.play, tour.company.size))
   worth = List.filled_by(
@@ -59,7 +61,7 @@ fn careful_night(edit tour: Tour) {
 // Takes the nearest town and the biggest crowd, never hires, and cuts whatever the hint says.
 fn careless_night(edit tour: Tour) {
   road = tour.roads().find_min_by(town => town.fuel) else panic("no road")
-  say(edit tour, "go {road + 1}")
+  _ = say(edit tour, "go {road + 1}")
   :in_town(town) = tour.phase else panic("the bus didn't arrive")
   best = tour.trunk.find_max_by(script => tour.audience(town, script)) else panic("no play")
   var version = with_bits_cut(tour.trunk[best].play, 0)
