@@ -98,3 +98,17 @@ test "a generated play, however it's cut, can be cast with as many actors as it'
     expect cast(play, average_actors(needed - 1)) is none and not can_cast(play, needed - 1)
   }
 }
+
+test "the better actor doubles only if that gains more than the cost of a pair of roles" {
+  (minutes, is_doubled) = each((24, false), (26, true))
+  scenes = [scene([0], 60), scene([1], minutes)]
+  play = Play("Two", :tragedy, [role("King", 1), role("Page", 1)], scenes)
+  actors = [4, 3].map(serious => Actor { name: "Actor", comic: 1, serious })
+  expect cast(play, actors)?.actor_of == [0, if is_doubled { 0 } else { 1 }]
+}
+
+test "a play with as many roles as are allowed can be cast" {
+  roles = List.filled(12, role("Guest", 3))
+  play = Play("Twelve", :comedy, roles, List.filled_by(12, at => scene([at], 5)))
+  expect fewest_actors(play) == 2 and cast(play, average_actors(2)) is not none
+}

@@ -3,7 +3,8 @@ import ./casting
 import ./play { Genre }
 import ./playwright
 import ./samples {
-  average_actors, haunting, printed_holes, reports_the_holes, whodunit, with_bits_cut, with_cuts,
+  average_actors, haunting, printed_holes, reports_the_holes, role, scene, whodunit, with_bits_cut,
+  with_cuts,
 }
 
 fn staged(play: Play, actor_count: Size) -> Show {
@@ -63,4 +64,10 @@ test "a notice gives the stars, the crowd, the doubling and what was wrong" {
       | willing, if miscast. It didn't so much end as stop.
 
     """
+}
+
+test "the paper complains of short measure only below an hour" {
+  (minutes, is_short) = each((59, true), (60, false))
+  solo = Play("Solo", :comedy, [role("Fool", 1)], [scene([0], minutes)])
+  expect notice(staged(solo, 1), 0).contains("over in") == is_short
 }
