@@ -131,6 +131,8 @@ pub fn Production.of(play: Play, actors: [Actor], actor_of: [Size?]) -> Producti
 
   if actor_of.size != play.roles.size { return none }
   for role, actor in actor_of {
+    invariant is_fully_cast(play, actors.size, actor_of[..role])
+
     has_actor = actor is some(at) and at < actors.size
     for scene in 0..play.scenes.size {
       if play.has_on_stage(role, scene) and not has_actor { return none }
@@ -138,6 +140,12 @@ pub fn Production.of(play: Play, actors: [Actor], actor_of: [Size?]) -> Producti
   }
 
   for from in 0..actor_of.size {
+    invariant every first in 0..from {
+      every second in 0..actor_of.size {
+        if are_doubled(actor_of, first, second) { not clashes(play, first, second) }
+      }
+    }
+
     for to in 0..actor_of.size {
       is_doubled = from != to and actor_of[from] == actor_of[to]
       if is_doubled and find_clash(play, from, to) is not none { return none }
