@@ -34,8 +34,6 @@ fn rivals_of(play: Play) -> List<Roles> {
     invariant are_rivals(play, rivals)
 
     for to in 0..play.roles.size {
-      invariant are_rivals(play, rivals)
-
       if from != to and find_clash(play, from, to) is not none {
         proof adding_a_role(rivals[from], to)
         proof adding_a_role(rivals[to], from)
@@ -58,6 +56,8 @@ fn can_share_out(roles: [Size], rivals: [Roles], edit given: [Roles]) -> Bool {
   role = roles.first() else return true
   for actor in 0..given.size {
     invariant given == old given and every earlier in 0..actor { given[earlier] != 0 }
+
+    // Giving the role to any of the earlier actors has been ruled out.
     invariant is_dead_end(roles, rivals, old given, actor)
 
     held = given[actor]
@@ -98,8 +98,6 @@ pub fn tangle(play: Play, actor_count: Size) -> List<Size> {
   rivals = rivals_of(play)
   var roles = remaining_roles(play)
   for role in remaining_roles(play) {
-    invariant are_known(roles, rivals)
-
     others = roles.filter(other => other != role)
     if not can_cover(others, rivals, actor_count) { roles = others }
   }
@@ -114,8 +112,6 @@ pub fn fewest_actors(play: Play) -> Size {
   rivals = rivals_of(play)
   var count: Size = 0
   while not can_cover(roles, rivals, count) {
-    invariant every fewer in 0..count { cannot_be_cast(play, fewer) }
-
     proof no_sharing_no_casting(play, roles, rivals, count)
     count += 1
   }
@@ -139,14 +135,11 @@ fn merits(play: Play, roles: [Size], rivals: [Roles], actor: Actor) -> List<Int?
     invariant every set, members in in_play { members == members_of(roles[..at], set) }
 
     worth = play.minutes_on_stage(role) * actor.skill(play.roles[role].style)
-    prove roles[..at + 1][..at] == roles[..at]
     for set in 0..merit.size {
       invariant merit.size == (1 << at) + set and in_play.size == merit.size
       invariant every done, rating in merit {
         (rating is not none) == can_double(roles[..at + 1], rivals, done)
       }
-
-      invariant every done, members in in_play { members == members_of(roles[..at + 1], done) }
 
       fits = (in_play[set] & rivals[role]) == 0
       cost = doubling_cost * sizes[set]

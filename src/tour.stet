@@ -181,9 +181,7 @@ pub fn Tour.set_cuts(edit self, script: Int, scenes: [Int], is_cut: Bool) {
 
   @refuse_if_over()
   var play = copy @script(script).play
-  for at, scene in scenes {
-    invariant is_revision(@trunk[script].play, play, scenes[..at], is_cut)
-
+  for scene in scenes {
     if not 0 <= scene < play.scenes.size { fail Refusal.no_such_scene }
     play.set_cut(scene, is_cut)
   }

@@ -1,4 +1,5 @@
-// Why the search never overlooks a casting.
+// Why neither search ever overlooks a casting. Any casting would share the roles out so that no
+// actor has two rivals, and a search only gives up when it has ruled out every such sharing.
 part of casting
 
 spec fn is_set(roles: Int) -> Bool { 0 <= roles < 1 << 12 }
@@ -66,10 +67,6 @@ proof fn no_sharing_no_casting(play: Play, roles: [Size], rivals: [Roles], actor
     are_rivals(play, rivals),
     cannot_be_shared(roles, rivals, actor_count)
   claim cannot_be_cast(play, actor_count)
-
-  prove every actor_of: List<Size?> {
-    if is_casting(play, actor_count, actor_of) { is_sharing(roles, rivals, actor_count, actor_of) }
-  }
 }
 
 // The backtracking search, `can_share_out`.
@@ -142,9 +139,7 @@ proof fn idle_actors_are_alike(roles: [Size], rivals: [Roles], given: [Roles], a
 
   prove every actor_of: List<Size?> { not completes(roles, rivals, given, actor_of) } by {
     if completes(roles, rivals, given, actor_of) and actor_of[roles[0]] is some(later) {
-      prove given[later] == 0
       prove completes(roles, rivals, given, swapped(actor_of, actor, later))
-      prove swapped(actor_of, actor, later)[roles[0]] == actor
     }
   }
 }
@@ -152,6 +147,7 @@ proof fn idle_actors_are_alike(roles: [Size], rivals: [Roles], given: [Roles], a
 // The search for the best casting, `cast`.
 
 // From here on, `set` has a bit for each position in `roles`, as it does in `merits`.
+// This returns the same set, with a bit for each position in the play.
 spec fn members_of(roles: [Size], set: Int) -> Int {
   claim is_set(result)
 
@@ -161,6 +157,7 @@ spec fn members_of(roles: [Size], set: Int) -> Int {
   members_of(earlier, set - (1 << earlier.size)) | (1 << role)
 }
 
+// One actor could play all the roles in the set.
 spec fn can_double(roles: [Size], rivals: [Roles], set: Int) -> Bool {
   role = roles.last() else return true
   earlier = roles[..roles.size - 1]
@@ -176,6 +173,7 @@ spec fn rates_what_fits(roles: [Size], rivals: [Roles], merit_of: [Int?]) -> Boo
     and every set, rating in merit_of { (rating is not none) == can_double(roles, rivals, set) }
 }
 
+// `next` covers every set that the earlier actors and this one can split between them.
 spec fn extends(covers: [Cover?], merit_of: [Int?], next: [Cover?]) -> Bool {
   next.size == covers.size and every share, rating in merit_of {
     every others, cover in covers {
@@ -250,11 +248,9 @@ proof fn a_share_can_be_doubled(
   if done > 0 {
     a_share_can_be_doubled(roles, rivals, actor_count, actor_of, actor, done - 1)
     earlier = roles[..done - 1]
-    prove roles[..done][..done - 1] == earlier
     before = members_of(earlier, given_to(earlier, actor_of, actor, actor + 1))
     last = roles[done - 1]
     if actor_of[last] == actor {
-      prove members_of(roles[..done], share) == before | (1 << last)
       prove every role in roles {
         if actor_of[role] == actor { ((before | (1 << last)) & rivals[role]) == 0 }
       } by {
@@ -299,8 +295,6 @@ proof fn one_more_actor(
   } by {
     shares_add_up(roles, actor_of, actor)
     a_share_can_be_doubled(roles, rivals, actor_count, actor_of, actor, roles.size)
-    prove merit_of[given_to(roles, actor_of, actor, actor + 1)] is not none
-    prove covers[given_to(roles, actor_of, 0, actor)] is not none
   }
 }
 
