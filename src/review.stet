@@ -144,7 +144,7 @@ pub fn takings(audience: Size, review: Review) -> Takings {
   }
 }
 
-// Spoiling the plot is never a way to make money.
+// With the same crowd, more holes, fewer minutes or fewer stars never bring in more money.
 pub proof fn more_holes_never_pay(audience: Size, better: Review, worse: Review) {
   require worse.holes.size >= better.holes.size
   require worse.minutes <= better.minutes and worse.stars <= better.stars

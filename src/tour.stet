@@ -199,6 +199,11 @@ pub fn Tour.perform(edit self, script: Int) -> Night {
     0 <= script < @trunk.size and cannot_be_cast(@trunk[script].play, @company.size)
   }
 
+  // In a town, a play from the trunk isn't refused for any other reason.
+  claim if fails and @phase is :in_town(_) and 0 <= script < @trunk.size {
+    fails Refusal.cannot_cast(_)
+  }
+
   // What's staged is the play as it's cut now, by the people who are on the bus now. Being a
   // Production, it keeps the rules of casting.
   claim if succeeds {
