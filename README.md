@@ -26,15 +26,33 @@ A tour is played in one sitting, and nothing is saved.
 **Checked before every show, by a check that is proved exact.** No actor plays two people in one
 scene or changes faster than a costume allows, and every remaining role has an actor. It's proved
 that no play is performed without passing this check, as it's cut that night and with the actors
-who are on the bus. The search that proposes a casting isn't proved, and the game would stop with
-an error if it ever proposed a bad one.
+who are on the bus. That the search's casting always passes is only tested, and the game would stop
+with an error if one didn't.
 
-**Proved.**
+**Proved.** These are about the game's state. Reading what you type and printing the answer are only
+tested, and no proof rules out stopping with an error.
+- In a town, a play from the trunk is refused only if your actors have no way to cast it. The number
+  of actors that a play "needs" is never too high. That it's enough is only tested.
 - A review's list of plot holes has every case of a remaining scene that needs an earlier, cut one,
-  and nothing else. Printing that list in the newspaper is only tested.
-- A review with a hole means refunds, if anyone came, and refunds never exceed ticket sales.
-- The cash box is never overdrawn, and a move that the tour refuses changes nothing.
+  and nothing else. Printing that list in the newspaper, and that no hole is in it twice, are only
+  tested.
+- Only `cut` and `restore` change the cuts of a play in the trunk, and only in the scenes that they
+  name (all of that play's, for a `restore` that names none). That new plays arrive uncut is only
+  tested.
+- The stars follow from the marks for the script and the acting, the ending, the number of holes and
+  the town's own critic, as NOTES.md says. Working out those marks, the running time and whether
+  there's an ending is only tested.
+- The crowd, the ticket sales, the refunds for each hole and the hat are as NOTES.md says. A crowd
+  never exceeds the seats, and refunds never exceed sales.
+- The cash box changes by just the fuel, the fees, the takings and the wages, and is never
+  overdrawn. Working out the wages is only tested. Each show moves fame by its stars.
+- A command that's refused changes nothing, and nor does one that only looks at something.
 
-**Only tested.** That the search finds a casting whenever there is one, and the best one (against
-trying every casting of small plays); the hints; that generated plays are well formed; the stars,
-the takings and the bookkeeping; the commands and the screens; and that careful play scores well.
+**Only tested.**
+- That the casting is the best one, against trying every casting of small plays.
+- That the hint loses the fewest minutes, and gives up only when no cuts would do, against trying
+  every set of cuts. Also the reasons that are given when a play can't be cast.
+- The newspaper, which is read back for every way to cut four generated plays, and on each night of
+  the scripted tours. Also the other screens, and the reading of commands.
+- That generated plays and summers are well formed; notices, new scripts, the score and how a tour
+  ends; and that careful play scores well.
