@@ -36,6 +36,13 @@ test "two short scenes go before one long one" {
   expect shortest_cuts(play, 1) == [1, 2]
 }
 
+test "but not if, with their blackouts, they'd take more off the running time" {
+  // The Maid's two scenes run for 8 minutes with the blackout between them, and the King's for 7.
+  scenes = [scene([0], 7), scene([1], 3), scene([1], 3)]
+  play = Play("Lear", :tragedy, [role("King", 30), role("Maid", 30)], scenes)
+  expect shortest_cuts(play, 1) == [0]
+}
+
 // The minutes and the number of scenes that a shorter version has lost.
 fn loss(play: Play, shorter: Play) -> (Int, Int) {
   lost = play.kept_scenes().filter(at => shorter.scenes[at].is_cut)
