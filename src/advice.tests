@@ -43,10 +43,10 @@ test "but not if, with their blackouts, they'd take more off the running time" {
   expect shortest_cuts(play, 1) == [0]
 }
 
-// The minutes and the number of scenes that a shorter version has lost.
+// What a shorter version has lost: the running time that the player is shown, and then the scenes.
 fn loss(play: Play, shorter: Play) -> (Int, Int) {
-  lost = play.kept_scenes().filter(at => shorter.scenes[at].is_cut)
-  (lost.sum(at => Int(play.scenes[at].minutes)), lost.size)
+  minutes = play.running_minutes() - shorter.running_minutes()
+  (minutes, play.kept_scenes().size - shorter.kept_scenes().size)
 }
 
 fn check_against_every_cut(play: Play, count: Size) {
