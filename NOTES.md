@@ -21,7 +21,8 @@
 - The casting is the one with the most skill on stage, minute for minute, less a cost for each pair
   of roles that one actor has. The player can't overrule it.
 - Cuts stay until they're restored, are free, and must leave at least one scene.
-- The hint gives the further cuts that lose the fewest minutes, and of those the fewest scenes.
+- The hint gives the further cuts that lose the least running time, blackouts included, and of those
+  the fewest scenes.
 - The trunk starts with three plays, and gains one after nights 2, 4, 6 and 8.
 - Each night offers three towns, except the last, which is the Harvest Festival.
 - After nights 1, 2, 4, 5, 7 and 8, whoever has played the most roles gives notice, and leaves after

@@ -50,8 +50,8 @@ tested, and no proof rules out stopping with an error.
 
 **Only tested.**
 - That the casting is the best one, against trying every casting of small plays.
-- That the hint loses the fewest minutes, and gives up only when no cuts would do, against trying
-  every set of cuts. Also the reasons that are given when a play can't be cast.
+- That the hint loses the least running time, and gives up only when no cuts would do, against
+  trying every set of cuts. Also the reasons that are given when a play can't be cast.
 - The newspaper, which is read back for every way to cut four generated plays, and on each night of
   the scripted tours. Also the other screens, and the reading of commands.
 - That generated plays and summers are well formed; notices, new scripts, the score and how a tour

@@ -1,6 +1,6 @@
 // Help for a player whose play can't be cast: what's in the way, and which cuts would clear it.
 import ./casting
-import ./play { Play }
+import ./play { Play, blackout_minutes }
 import ./production { find_clash }
 
 pub data RushedChange { from: Size, to: Size, exit: Size, entrance: Size }
@@ -27,7 +27,7 @@ pub fn obstacle(play: Play, actor_count: Size) -> Obstacle {
   :tangled(roles, rushed.sorted_by(change => change.entrance))
 }
 
-// Returns the further cuts that lose the fewest minutes and let the play be cast, or none if no
+// Returns the further cuts that lose the least running time and let the play be cast, or none if no
 // cuts can. It ignores the plot on purpose, since weighing that is the player's game.
 pub fn shortest_cuts(play: Play, actor_count: Size) -> List<Size>? {
   var choices: List<List<Size>> = [[]]
@@ -40,7 +40,8 @@ pub fn shortest_cuts(play: Play, actor_count: Size) -> List<Size>? {
     }
   }
 
-  choices.sort_by(cuts => (cuts.sum(at => Int(play.scenes[at].minutes)), cuts.size))
+  // Each scene that goes takes a blackout with it.
+  choices.sort_by(cuts => (cuts.sum(at => play.scenes[at].minutes + blackout_minutes), cuts.size))
   for cuts in choices {
     var shorter = copy play
     for scene in cuts { shorter.set_cut(scene, true) }
