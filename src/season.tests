@@ -26,3 +26,10 @@ test "a summer can be started, and leads to the Harvest Festival" (seed: Int) {
   expect season.roads[0].all(town => town.fuel <= 120)
   expect season.roads[9][0].name == "the Harvest Festival"
 }
+
+test "in summer 11, Aunt Agatha teaches the Mayor to honk before she's stabbed" {
+  scenes = draw(11).plays[1].scenes
+  lesson = scenes.find_where(scene => scene.action.contains("Aunt Agatha teach the Mayor"))
+  death = scenes.find_where(scene => scene.fact == "Aunt Agatha is dead")
+  expect lesson is some(earlier) and death is some(later) and earlier < later
+}
