@@ -41,3 +41,17 @@ test "a new play has no cuts, and no scene needs another twice" {
     }
   }
 }
+
+test "once the audience is told that somebody is dead, they never come on again" {
+  var deaths = 0
+  for play in many_plays() {
+    for at, scene in play.scenes {
+      name = scene.fact.strip_suffix(" is dead") else continue
+      victim = play.roles.find_where(role => role.name == name) else panic("nobody has that name")
+      expect not play.scenes[at + 1..].any(later => later.roles.has(victim))
+      deaths += 1
+    }
+  }
+
+  expect deaths >= 30
+}
