@@ -23,6 +23,7 @@
 - Cuts stay until they're restored, are free, and must leave at least one scene.
 - The hint gives the further cuts that lose the least running time, blackouts included, and of those
   the fewest scenes.
+- Nobody in a play comes on again after dying. Somebody who is banished, arrested or at sea may.
 - The trunk starts with three plays, and gains one after nights 2, 4, 6 and 8.
 - Each night offers three towns, except the last, which is the Harvest Festival.
 - After nights 1, 2, 4, 5, 7 and 8, whoever has played the most roles gives notice, and leaves after

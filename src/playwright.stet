@@ -58,6 +58,14 @@ fn Thread.on_stage(self, text: Str) -> List<Size> {
   @words.filter_map(each => if text.contains("${each.word}") { each.role } else { none })
 }
 
+// Whether the next beat kills somebody who has yet to come on in one of the other plots.
+fn Thread.has_to_wait(self, others: [Thread]) -> Bool {
+  victim = @plot.beats[@placed.size].victim else return false
+  others.any(other => {
+    other.plot.beats[other.placed.size..].any(beat => beat.action.contains("${victim}"))
+  })
+}
+
 fn Thread.add_next_scene(edit self, edit scenes: List<Scene>, edit rng: Rng, is_main: Bool) {
   beat = @plot.beats[@placed.size]
   scene = Scene {
@@ -134,11 +142,16 @@ pub fn write(edit rng: Rng, genre: Genre) -> Play {
   turns.insert(0, none)
   turns.push(none)
 
-  var scenes = List<Scene>()
+  var scenes = List<Scene>(), main_turns_owed = 0
   for turn in turns {
     match turn {
       some(at) => others[at].add_next_scene(edit scenes, edit rng, false)
-      none => main.add_next_scene(edit scenes, edit rng, true)
+      none => main_turns_owed += 1
+    }
+
+    while main_turns_owed > 0 and not main.has_to_wait(others) {
+      main.add_next_scene(edit scenes, edit rng, true)
+      main_turns_owed -= 1
     }
   }
 

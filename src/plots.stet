@@ -5,8 +5,9 @@
 // ~thing and ~place are chosen for each play.
 import ./play { Genre, Minutes, Role }
 
-// `needs` has positions in the same plot.
-pub data Beat { action: Text, fact: Text, needs: List<Size> }
+// `needs` has positions in the same plot. `victim` is the word for a lead who dies in this beat of
+// a main plot, before its ending.
+pub data Beat { action: Text, fact: Text, needs: List<Size>, victim: Text? = none }
 
 // A main plot names the play, and its last beat ends it.
 // A subplot may add its `payoff` to that ending.
@@ -92,7 +93,12 @@ pub fn main_plots(genre: Genre) -> List<Plot> {
             [0],
           ),
           beat("$villain and $elder poison the festival wine.", "the wine is poisoned"),
-          beat("$hero stabs a curtain, and $elder falls out of it, dying.", "~elder is dead", [1]),
+          Beat {
+            action: "$hero stabs a curtain, and $elder falls out of it, dying.",
+            fact: "~elder is dead",
+            needs: [1],
+            victim: "elder",
+          },
           beat(
             "$hero kills $villain over the coffin, and $friend drinks to peace, fatally.",
             needs: [2, 3],
