@@ -96,6 +96,15 @@ test "the player is told who is leaving, and the scrapbook has each night and th
     """
 }
 
+test "on an actor's last night, the company list says that this is the night" {
+  var tour = Tour(plain_season(3, 10))
+  tour.go(0)
+  _ = tour.perform(0)
+  tour.go(0)
+  expect look(tour).starts_with("== Night 2 of 10")
+  expect company(tour).contains("LEAVES after night 2\n")
+}
+
 test "a tour that ends early says why" {
   (wage, story) = each((41, "no money for fuel"), (101, "The last actor has gone"))
   var tour = Tour(plain_season(2, wage))
