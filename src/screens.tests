@@ -105,6 +105,26 @@ test "on an actor's last night, the company list says that this is the night" {
   expect company(tour).contains("LEAVES after night 2\n")
 }
 
+// Each name that the company list marks as leaving, with the night that it gives.
+fn marked_to_leave(tour: Tour) -> List<(Text, Int?)> {
+  company(tour).lines().filter(row => row.contains("LEAVES")).map(row => {
+    (Text(row.cut_text("  ").0), row.cut_text("after night ").1?.to_int())
+  })
+}
+
+test "all summer, on the road and in town, the list says who will go and after which night" {
+  var tour = Tour(plain_season(each(2..=9), 1))
+  for night in 1..=10 {
+    on_the_road = marked_to_leave(tour)
+    tour.go(0)
+    in_town = marked_to_leave(tour)
+    before = tour.actors()
+    _ = tour.perform(tour.trunk.size - 1)
+    gone = before.filter(actor => not tour.actors().has(actor))
+    expect in_town == gone.map(actor => (actor.name, some(Int(night)))) and on_the_road == in_town
+  }
+}
+
 test "a tour that ends early says why" {
   (wage, story) = each((41, "no money for fuel"), (101, "The last actor has gone"))
   var tour = Tour(plain_season(2, wage))
