@@ -50,7 +50,7 @@ pub fn company(tour: Tour) -> Text {
       "*".repeat(actor.serious),
       money(member.wage),
       "{member.roles_played}",
-      if member.is_leaving { "LEAVES after the next night" } else { member.quirk },
+      if member.is_leaving { "LEAVES after night {tour.diary.size + 1}" } else { member.quirk },
     ])
   }
 

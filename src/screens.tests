@@ -74,7 +74,7 @@ test "the player is told who is leaving, and the scrapbook has each night and th
     Actor    Comic  Serious  Wage  Roles
     Actor 1  ***    ***       $10      0  pauses
     Actor 2  ***    ***       $10      0  pauses
-    Zed      *      *****      $9      1  LEAVES after the next night
+    Zed      *      *****      $9      1  LEAVES after night 2
 
     """
 
