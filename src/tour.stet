@@ -131,6 +131,11 @@ pub fn Tour.go(edit self, road: Int) {
   claim if fails { identical(self, old self) }
   claim if succeeds { @phase is :in_town(town) and @cash == old @cash - town.fuel }
 
+  // The bus arrives in the town that was chosen, just as it was offered.
+  claim if succeeds {
+    @phase is :in_town(town) and (old self).roads().get(road) == town
+  }
+
   @refuse_if_over()
   if @phase is :in_town(_) { fail Refusal.already_in_town }
   town = copy (@roads().get(road) else fail Refusal.no_such_road)
@@ -146,6 +151,11 @@ pub fn Tour.hire(edit self) -> Member {
     (old @phase) is :in_town(here)
       and here.recruit is some(hired)
       and @cash == old @cash - hired.fee
+  }
+
+  // It's the actor who was on offer who joins, and the town is otherwise as it was.
+  claim if succeeds and (old @phase) is :in_town(here) {
+    here.recruit?.member == result and @phase == :in_town(Town { ..here, recruit: none })
   }
 
   town = @town()
@@ -238,6 +248,13 @@ pub fn Tour.perform(edit self, script: Int) -> Night {
       and @fame == old @fame + 4 * (show.review.stars - 3)
   }
 
+  // The showing counts against this play's next crowd, and against no other's.
+  claim if succeeds {
+    every at, before in old @trunk {
+      @trunk[at].showings == before.showings + if at == script { 1 } else { 0 }
+    }
+  }
+
   town = @town()
   chosen = @script(script)
   production = casting.cast(chosen.play, @actors()) else fail Refusal.cannot_cast(script)
@@ -268,6 +285,7 @@ fn Tour.end_night(edit self, take town: Town, take show: Show?) -> Night {
   claim result.show == old show
   claim @cash == old @cash - result.wages and @fame == old @fame
   claim keeps_the_cuts(old @trunk, @trunk)
+  claim every at, script in old @trunk { @trunk[at].showings == script.showings }
 
   var news = List<News>()
   wages = @pay_wages(edit news)
