@@ -178,6 +178,15 @@ pub fn cast(play: Play, actors: [Actor]) -> Production? {
   claim if result is some(made) { made.play == play and made.actors == actors }
   claim if result is none { cannot_be_cast(play, actors.size) }
 
+  // Nobody is credited with a role whose scenes have all been cut.
+  claim if result is some(made) {
+    every role, actor in made.actor_of {
+      if actor is not none {
+        any scene in 0..play.scenes.size { is_on_stage(play, role, scene) }
+      }
+    }
+  }
+
   roles = remaining_roles(play)
   rivals = rivals_of(play)
   var nobody: List<Cover?> = List.filled(only(roles.size), none)
