@@ -1,4 +1,4 @@
-import ./samples { plain_season }
+import ./samples { plain_season, whodunit }
 
 fn say(edit tour: Tour, line: Str) -> Text { respond(edit tour, line)?.text else panic("no reply") }
 
@@ -53,6 +53,26 @@ test "a show prints its takings, and one that can't be cast prints why" {
   expect paper.contains("[****.]") and paper.contains("Ghost and Knight.")
   expect paper.contains("Tickets $420, less refunds $237, plus $61 in the hat: you take $244.")
   expect paper.contains("$324 in the box")
+}
+
+test "a command is about the play that it names" {
+  (verb, words) = each(
+    ("read", "WHODUNIT"),
+    ("cast", "Sleuth"),
+    ("hint", "as it stands"),
+    ("restore", "Whodunit has 5"),
+    ("perform", "Whodunit played"),
+  )
+
+  // One actor can play Whodunit, but not the two copies of The Haunting.
+  at = each(0..3)
+  var plain = plain_season(1, 10)
+  plain.plays[at] = whodunit()
+  for named, name in ["a", "b", "c"] {
+    var tour = Tour(plain)
+    tour.go(0)
+    expect say(edit tour, "{verb} {name}").contains(words) == (named == at)
+  }
 }
 
 fn kept_scenes(tour: Tour) -> List<List<Size>> {
