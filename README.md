@@ -29,10 +29,12 @@ that no play is performed without passing this check, as it's cut that night and
 who are on the bus. That the search's casting always passes is only tested, and the game would stop
 with an error if one didn't.
 
-**Proved.** These are about the game's state. Reading what you type and printing the answer are only
-tested, and no proof rules out stopping with an error.
+**Proved.** These are about the game's state. Reading what you type, making the move that it names
+and printing the answer are only tested, and no proof rules out stopping with an error.
 - In a town, a play from the trunk is refused only if your actors have no way to cast it. The number
   of actors that a play "needs" is never too high. That it's enough is only tested.
+- Nobody is given a role whose scenes have all been cut.
+- The bus arrives in the town that you chose, and the actor you hire is the one who was on offer.
 - A review's list of plot holes has every case of a remaining scene that needs an earlier, cut one,
   and nothing else. Printing that list in the newspaper, and that no hole is in it twice, are only
   tested.
@@ -42,17 +44,18 @@ tested, and no proof rules out stopping with an error.
 - The stars follow from the marks for the script and the acting, the ending, the number of holes and
   the town's own critic, as NOTES.md says. Working out those marks, the running time and whether
   there's an ending is only tested.
-- The crowd, the ticket sales, the refunds for each hole and the hat are as NOTES.md says. A crowd
-  never exceeds the seats, and refunds never exceed sales.
+- The crowd, the ticket sales, the refunds for each hole and the hat are as NOTES.md says. Each show
+  counts against its own play's next crowd. A crowd never exceeds the seats, and refunds never
+  exceed sales.
 - The cash box changes by just the fuel, the fees, the takings and the wages, and is never
   overdrawn. Working out the wages is only tested. Each show moves fame by its stars.
 - A command that's refused changes nothing, and nor does one that only looks at something.
 
 **Only tested.**
 - That the casting is the best one, against trying every casting of small plays.
-- That the hint loses the least running time, and gives up only when no cuts would do, against
-  trying every set of cuts. Also the reasons that are given when a play can't be cast.
+- That the hint loses the least running time, and gives up only when no further cuts would do,
+  against trying every set of cuts. Also the reasons that are given when a play can't be cast.
 - The newspaper, which is read back for every way to cut four generated plays, and on each night of
   the scripted tours. Also the other screens, and the reading of commands.
-- That generated plays and summers are well formed; notices, new scripts, the score and how a tour
-  ends; and that careful play scores well.
+- That generated plays and summers are well formed, and nobody comes on after dying; notices, new
+  scripts, the score and how a tour ends; and that careful play scores well.
