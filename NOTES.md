@@ -1,20 +1,7 @@
 # Notes
 
 ## Open questions about the spec
-- **How fast may a costume be changed?** The spec doesn't say. Each costume takes its own number of
-  minutes to put on. An actor has the scenes that are played in between, and a two-minute blackout
-  between each scene and the next. So a cut can make a change too tight.
-- **Does a hole spread?** We say no. A scene that has lost its setup still tells the audience its
-  own fact, so only the scenes that rely on the cut one directly have a hole.
-- **Should a review's marks be rounded down?** They are, twice each (see below), so a show worth
-  74.4 points can miss the 73 that four stars take. That costs a star in about one show in 35.
-  Exact marks would make the game a little easier.
-- **Should the hint spare the plot?** We say no, since weighing the plot is the player's game. It may
-  make a hole or cut the ending where other cuts would leave a sound play of an hour.
-- **May the player overrule the casting?** We say no. In about one show in 90, more doubling would
-  have earned another star, and the player can't ask for it.
-- **Should a tour be saved?** It isn't, and `quit` doesn't ask first. The only way back is to type
-  the same lines again with the same `--seed`.
+None.
 
 ## Rules that must always hold
 1. No actor plays two people in the same scene.
@@ -24,14 +11,38 @@
    and they never miss one.
 5. I'm told that a play can't be cast only when there really is no way to cast it.
 6. The cash box is never overdrawn, and a move that's refused costs me nothing.
+7. Every show has an acted scene, and never two narrated scenes in a row, whatever I type and even
+   if I follow the hint.
+8. Narrating a scene never makes a plot hole in a later one, and never hides a hole of its own.
+9. Whoever plays the Narrator is on the bus, and has the full time for every change of costume.
 
 ## Other rules that a player would notice
 - One actor plays a role all night. Anyone may play any role, and the first costume takes no time.
+  A role that's in no acted scene needs no actor.
+- Each costume takes its own number of minutes to put on. An actor has the scenes that are acted or
+  narrated in between, and a two-minute blackout between each scene and the next. So cutting or
+  narrating a scene can make a change too tight.
 - The casting is the one with the most skill on stage, minute for minute, less a cost for each pair
-  of roles that one actor has. The player can't overrule it.
-- Cuts stay until they're restored, are free, and must leave at least one scene.
-- The hint gives the further cuts that lose the least running time, blackouts included, and of those
-  the fewest scenes.
+  of roles that one actor has. The player can't overrule it, even where more doubling would earn
+  another star.
+- A scene is acted, narrated or cut, and stays so from night to night. `restore`, `narrate` and
+  `cut` are free, and each applies to a scene whichever of the three it was.
+- `narrate` and `cut` are refused whole. After a wrong play or scene, the reason given is the first
+  of these: no scene would remain, only narrated ones would, or two narrated scenes would have no
+  acted one between them.
+- A narrated scene lasts 3 minutes, with the usual blackouts, and only the Narrator is on stage.
+- The Narrator is a serious role, listed last, in a shawl that takes 2 minutes. It's cast like any
+  other, and counts toward the actors needed, the acting mark and the roles played. With nothing
+  narrated, there's no such role.
+- A narrated scene still tells its fact, and has a hole for each of its own setups that's cut. A
+  narrated ending is an ending.
+- A hole doesn't spread. A scene that has lost its setup still tells its own fact, so only the
+  scenes that rely on the cut one directly have a hole.
+- The hint only suggests cuts, which may be of narrated scenes. Of the further cuts that wouldn't be
+  refused, it gives those that lose the least running time, blackouts included, and of those the
+  fewest scenes. It ignores the plot, so it may make a hole or cut the ending when it needn't.
+- The summary counts narrated scenes as remaining, and says how many there are. `read` marks them
+  NARRATED, with their notes as if they were acted. The `cast` chart shows them as they're played.
 - Nobody in a play comes on again after dying. Somebody who is banished, arrested or at sea may.
 - The trunk starts with three plays, and gains one after nights 2, 4, 6 and 8.
 - Each night offers three towns, except the last, which is the Harvest Festival.
@@ -45,13 +56,16 @@
 - The tour ends early if no actor is left, or if no road's fuel can be paid for.
 - A hall fills to 50%, plus fame, plus 20 for the town's favorite genre, less 15 for each earlier
   showing of the play, and always to between 10% and 100%.
-- A review gives up to 60 points for the appeal of the scenes that remain and 40 for the acting. A
-  hole costs 6, 11 or 18, depending on the critic. A cut ending costs 15, and isn't a plot hole.
-  Two stars take 42 points, three 56, four 73 and five 90.
+- A review gives up to 60 points for the appeal of the acted scenes and 40 for the acting. A hole
+  costs 6, 11 or 18, depending on the critic, and a narrated scene 3, whatever the critic. A cut
+  ending costs 15, and isn't a plot hole. Two stars take 42 points, three 56, four 73 and five 90.
+- The paper names the narrated scenes, straight after its remark on the script.
 - The appeal that remains is rounded down to a whole percent, and the average skill to a tenth. Then
-  each of the two marks is rounded down to a whole point.
+  each of the two marks is rounded down to a whole point, even where that costs a star.
 - Tickets are $3. Each hole has 12% of the house refunded, and each minute short of an hour 2%.
   The rest put 50 cents each in the hat for every star above two. The number of refunds is rounded
   up, and the crowd and the hat down.
 - Fame moves by 4 for each star above or below three, and can be negative. The score is the cash
   plus 20 times the fame.
+- A tour isn't saved, and `quit` doesn't ask first. The only way back is to type the same lines
+  again with the same `--seed`.
