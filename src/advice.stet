@@ -44,7 +44,7 @@ pub fn shortest_cuts(play: Play, actor_count: Size) -> List<Size>? {
   choices.sort_by(cuts => (cuts.sum(at => play.scenes[at].minutes + blackout_minutes), cuts.size))
   for cuts in choices {
     var shorter = copy play
-    for scene in cuts { shorter.set_cut(scene, true) }
+    for scene in cuts { shorter.set_staging(scene, :cut) }
     if not shorter.kept_scenes().is_empty() and casting.can_cast(shorter, actor_count) {
       return cuts
     }

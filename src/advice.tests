@@ -52,13 +52,14 @@ fn loss(play: Play, shorter: Play) -> (Int, Int) {
 fn check_against_every_cut(play: Play, count: Size) {
   versions = List.filled_by((1 << play.scenes.size) - 1, bits => with_bits_cut(play, bits))
   working = versions.filter(version => {
-    version.kept_scenes().all(at => not play.scenes[at].is_cut) and casting.can_cast(version, count)
+    version.kept_scenes().all(at => play.scenes[at].staging is not :cut)
+      and casting.can_cast(version, count)
   })
 
   advised = shortest_cuts(play, count)
   expect (advised is none) == working.is_empty()
   cuts = advised else return
-  expect cuts.all(at => not play.scenes[at].is_cut) and working.has(with_cuts(play, cuts))
+  expect cuts.all(at => play.scenes[at].staging is not :cut) and working.has(with_cuts(play, cuts))
   expect working.map(version => loss(play, version)).min() == loss(play, with_cuts(play, cuts))
 }
 
@@ -93,7 +94,7 @@ test "the roles that are blamed really can't be covered, and each of them is to 
       if casting.can_cast(play, count) { continue }
       match obstacle(play, count) {
         :crowded(scenes) => for at, written in play.scenes {
-          expect scenes.has(at) == (not written.is_cut and written.roles.size > count)
+          expect scenes.has(at) == (written.staging is not :cut and written.roles.size > count)
         }
         :tangled(roles, rushed) => {
           expect not casting.can_cast(with_only(play, roles), count)

@@ -26,7 +26,7 @@ test "nobody doubles while an equally good actor is idle" {
 // A model that runs the show by the clock, and remembers what each actor last wore and until when.
 fn survives_the_night(play: Play, actor_of: [Int]) -> Bool {
   var clock = 0, last_worn = Map<Int, (Size, Int)>()
-  for scene in play.scenes.filter(scene => not scene.is_cut) {
+  for scene in play.scenes.filter(scene => scene.staging is not :cut) {
     for role in scene.roles {
       if last_worn.get(actor_of[role]) is some((worn, until)) and worn != role {
         if until + play.roles[role].dressing > clock { return false }
@@ -43,7 +43,7 @@ fn survives_the_night(play: Play, actor_of: [Int]) -> Bool {
 
 fn model_merit(play: Play, actors: [Actor], actor_of: [Int]) -> Int {
   var merit = 0, seen = Set<Size>()
-  for scene in play.scenes.filter(scene => not scene.is_cut) {
+  for scene in play.scenes.filter(scene => scene.staging is not :cut) {
     for role in scene.roles {
       actor = actors[actor_of[role]]
       merit += scene.minutes

@@ -1,5 +1,6 @@
 // Answers each line that the player types. It uses no ports, so tests can play whole tours.
 import ./commands { Command }
+import ./play { Staging }
 import ./playbill
 import ./prose { money }
 import ./screens
@@ -7,18 +8,18 @@ import ./tour { Script, Tour, keeps_the_cuts, revises }
 
 pub data Reply { text: Text, is_last: Bool = false }
 
-fn revise(edit tour: Tour, script: Int, scenes: [Int], is_cut: Bool) -> Text {
-  tour.set_cuts(script, scenes, is_cut)
+fn revise(edit tour: Tour, script: Int, scenes: [Int], staging: Staging) -> Text {
+  tour.set_staging(script, scenes, staging)
   playbill.summary(tour.script(script).play, tour.company.size)
 }
 
 // Only `cut` and `restore` change what's cut, and only in the scenes that they name.
 spec fn cuts_as_told(command: Command, before: [Script], after: [Script]) -> Bool {
   match command {
-    :cut(script, scenes) => revises(before, after, script, scenes, true)
+    :cut(script, scenes) => revises(before, after, script, scenes, :cut)
     :restore(script, []) => 0 <= script < before.size
-      and revises(before, after, script, range_list(0, before[script].play.scenes.size), false)
-    :restore(script, scenes) => revises(before, after, script, scenes, false)
+      and revises(before, after, script, range_list(0, before[script].play.scenes.size), :acted)
+    :restore(script, scenes) => revises(before, after, script, scenes, :acted)
     else => keeps_the_cuts(before, after)
   }
 }
@@ -59,12 +60,12 @@ fn obey(edit tour: Tour, command: Command) -> Text {
     :read(script) => playbill.script(tour.script(script).play, tour.company.size)
     :cast(script) => playbill.cast_list(tour.script(script).play, tour.actors())
     :hint(script) => playbill.hint(tour.script(script).play, script, tour.company.size)
-    :cut(script, scenes) => revise(edit tour, script, scenes, true)
+    :cut(script, scenes) => revise(edit tour, script, scenes, :cut)
     :restore(script, []) => {
       every_scene = List.filled_by(tour.script(script).play.scenes.size, at => at)
-      revise(edit tour, script, every_scene, false)
+      revise(edit tour, script, every_scene, :acted)
     }
-    :restore(script, scenes) => revise(edit tour, script, scenes, false)
+    :restore(script, scenes) => revise(edit tour, script, scenes, :acted)
     :perform(script) => {
       night = tour.perform(script)
       screens.evening(tour, night)

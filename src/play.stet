@@ -12,6 +12,9 @@ pub type Appeal = Int where 1 <= it <= 5
 pub type Genre = comedy | tragedy | mystery | adventure
 pub type Style = comic | serious
 
+// What the player has decided to do with a scene.
+pub type Staging = acted | cut
+
 // `dressing` is how long the costume takes to put on.
 pub data Role { name: Text, style: Style, costume: Text, dressing: Minutes }
 
@@ -22,7 +25,7 @@ pub data Scene {
   needs: List<Size>,  // The earlier scenes whose facts this one relies on.
   minutes: Minutes,
   appeal: Appeal,
-  is_cut: Bool = false,
+  staging: Staging = :acted,
 }
 
 pub type Play {
@@ -53,54 +56,58 @@ pub fn Play.new(
 // The scene at `scene` is played, but the one at `missing`, which it relies on, isn't.
 pub data Hole { scene: Size, missing: Size }
 
-// `after` is `before` with just these scenes cut or restored, and nothing else changed.
-pub spec fn is_revision(before: Play, after: Play, scenes: [Int], is_cut: Bool) -> Bool {
+// `after` is `before` with just these scenes staged this way, and nothing else changed.
+pub spec fn is_revision(before: Play, after: Play, scenes: [Int], staging: Staging) -> Bool {
   after.title == before.title
     and after.genre == before.genre
     and after.roles == before.roles
     and after.scenes.size == before.scenes.size
     and every at, scene in before.scenes {
-      after.scenes[at] == if scenes.has(at) { Scene { ..scene, is_cut } } else { scene }
+      after.scenes[at] == if scenes.has(at) { Scene { ..scene, staging } } else { scene }
     }
 }
 
-pub fn Play.set_cut(edit self, scene: Size, is_cut: Bool) {
+pub fn Play.set_staging(edit self, scene: Size, staging: Staging) {
   require scene < @scenes.size
 
-  @scenes[scene].is_cut = is_cut
+  @scenes[scene].staging = staging
 }
 
 // Returns the positions of the scenes that will be played.
 pub fn Play.kept_scenes(self) -> List<Size> {
   var kept = List<Size>()
   for at, scene in @scenes {
-    if not scene.is_cut { kept.push(at) }
+    if scene.staging is not :cut { kept.push(at) }
   }
 
   kept
 }
 
 pub fn Play.running_minutes(self) -> Int {
-  kept = @scenes.filter(scene => not scene.is_cut)
+  kept = @scenes.filter(scene => scene.staging is not :cut)
   kept.sum(scene => Int(scene.minutes)) + blackout_minutes * max(kept.size - 1, 0)
 }
 
 pub fn Play.has_on_stage(self, role: Size, scene: Size) -> Bool {
   require scene < @scenes.size
 
-  not @scenes[scene].is_cut and @scenes[scene].roles.has(role)
+  @scenes[scene].staging is not :cut and @scenes[scene].roles.has(role)
 }
 
 // This is 0 for a role whose scenes have all been cut.
 pub fn Play.minutes_on_stage(self, role: Size) -> Int {
-  @scenes.sum(scene => if not scene.is_cut and scene.roles.has(role) { scene.minutes } else { 0 })
+  @scenes.sum(scene => if scene.staging is not :cut and scene.roles.has(role) {
+    scene.minutes
+  } else {
+    0
+  })
 }
 
 // The scenes that are played in between, with a blackout before each, and one more after the last.
 pub spec fn Play.time_offstage(self, earlier: Int, later: Int) -> Int {
   if not 0 <= earlier < later < @scenes.size { return 0 }
   between = @scenes[earlier + 1..later]
-  between.sum(scene => if scene.is_cut { 0 } else { 2 + scene.minutes }) + 2
+  between.sum(scene => if scene.staging is :cut { 0 } else { 2 + scene.minutes }) + 2
 }
 
 // Returns the time from the end of one scene to the start of a later one.
@@ -110,7 +117,7 @@ pub fn Play.minutes_between(self, earlier: Size, later: Size) -> Int {
 
   var minutes = blackout_minutes
   for scene in @scenes[earlier + 1..later] {
-    if not scene.is_cut { minutes += scene.minutes + blackout_minutes }
+    if scene.staging is not :cut { minutes += scene.minutes + blackout_minutes }
   }
 
   minutes
@@ -118,8 +125,8 @@ pub fn Play.minutes_between(self, earlier: Size, later: Size) -> Int {
 
 pub spec fn is_hole(play: Play, scene: Int, missing: Int) -> Bool {
   0 <= missing < scene < play.scenes.size
-    and play.scenes[missing].is_cut
-    and not play.scenes[scene].is_cut
+    and play.scenes[missing].staging is :cut
+    and play.scenes[scene].staging is not :cut
     and play.scenes[scene].needs.has(missing)
 }
 
@@ -132,13 +139,13 @@ pub fn Play.holes(self) -> List<Hole> {
   }
 
   // A play that's performed as it was written has no holes.
-  claim if @scenes.all(scene => not scene.is_cut) { result.is_empty() }
+  claim if @scenes.all(scene => scene.staging is not :cut) { result.is_empty() }
 
   var holes = List<Hole>()
   for at, scene in @scenes {
-    if scene.is_cut { continue }
+    if scene.staging is :cut { continue }
     for need in scene.needs {
-      if @scenes[need].is_cut { holes.push(Hole { scene: at, missing: need }) }
+      if @scenes[need].staging is :cut { holes.push(Hole { scene: at, missing: need }) }
     }
   }
 

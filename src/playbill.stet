@@ -33,7 +33,7 @@ pub fn summary(play: Play, actor_count: Size) -> Text {
     )
   }
 
-  if play.scenes[play.scenes.size - 1].is_cut { text.add("  It has no ending.\n") }
+  if play.scenes[play.scenes.size - 1].staging is :cut { text.add("  It has no ending.\n") }
   text
 }
 
@@ -49,7 +49,7 @@ fn scene_notes(play: Play, at: Size) -> Text {
 pub fn script(play: Play, actor_count: Size) -> Text {
   var text = "{play.title.upper_ascii()} ({play.genre.name})\n\n    Min Appeal\n"
   for at, scene in play.scenes {
-    details = if scene.is_cut {
+    details = if scene.staging is :cut {
       Text("-- CUT --")
     } else {
       "{"{scene.minutes}".pad_start(3)} {"*".repeat(scene.appeal)}"

@@ -18,8 +18,8 @@ fn say(edit tour: Tour, line: Str) -> Text {
 
 // A rough guess at how a play would go down.
 fn promise(play: Play) -> Int {
-  kept = play.scenes.sum(scene => if scene.is_cut { 0 } else { Int(scene.appeal) })
-  has_ending = not play.scenes[play.scenes.size - 1].is_cut
+  kept = play.scenes.sum(scene => if scene.staging is :cut { 0 } else { Int(scene.appeal) })
+  has_ending = play.scenes[play.scenes.size - 1].staging is not :cut
   60 * kept / play.scenes.sum(scene => Int(scene.appeal))
     - 16 * play.holes().size
     - (if has_ending { 0 } else { 15 })
@@ -36,7 +36,7 @@ fn careful_version(play: Play, actor_count: Size) -> Play {
 fn stage(edit tour: Tour, script: Int, version: Play) {
   _ = say(edit tour, "restore {letter(script)}")
   for at, scene in version.scenes {
-    if scene.is_cut { _ = say(edit tour, "cut {letter(script)} {at + 1}") }
+    if scene.staging is :cut { _ = say(edit tour, "cut {letter(script)} {at + 1}") }
   }
 
   for verb in ["read", "cast", "hint"] { _ = say(edit tour, "{verb} {letter(script)}") }
@@ -66,7 +66,7 @@ fn careless_night(edit tour: Tour) {
   best = tour.trunk.find_max_by(script => tour.audience(town, script)) else panic("no play")
   var version = with_bits_cut(tour.trunk[best].play, 0)
   cuts = advice.shortest_cuts(version, tour.company.size) else panic("no solo scene")
-  for at in cuts { version.set_cut(at, true) }
+  for at in cuts { version.set_staging(at, :cut) }
   stage(edit tour, best, version)
 }
 

@@ -37,7 +37,7 @@ test "six actors have to double up, and can usually manage it" {
 test "a new play has no cuts, and no scene needs another twice" {
   for play in many_plays() {
     for scene in play.scenes {
-      expect not scene.is_cut and Set.of(scene.needs).size == scene.needs.size
+      expect scene.staging is :acted and Set.of(scene.needs).size == scene.needs.size
     }
   }
 }

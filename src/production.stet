@@ -43,7 +43,7 @@ pub spec fn clashes(play: Play, from: Int, to: Int) -> Bool {
 
 pub spec fn is_on_stage(play: Play, role: Int, scene: Int) -> Bool {
   0 <= scene < play.scenes.size
-    and not play.scenes[scene].is_cut
+    and play.scenes[scene].staging is not :cut
     and any other in play.scenes[scene].roles { other == role }
 }
 

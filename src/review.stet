@@ -40,7 +40,7 @@ pub data Review {
 }
 
 fn kept_percent(play: Play) -> Int {
-  kept = play.scenes.sum(scene => if scene.is_cut { 0 } else { Int(scene.appeal) })
+  kept = play.scenes.sum(scene => if scene.staging is :cut { 0 } else { Int(scene.appeal) })
   100 * kept / play.scenes.sum(scene => Int(scene.appeal))
 }
 
@@ -88,7 +88,7 @@ pub fn review(show: Production, critic: Critic) -> Review {
   claim result.stars == stars_due(result, critic)
 
   holes = show.play.holes()
-  has_ending = not show.play.scenes[show.play.scenes.size - 1].is_cut
+  has_ending = show.play.scenes[show.play.scenes.size - 1].staging is not :cut
   kept = kept_percent(show.play)
   acting = acting_tenths(show)
   var points = script_points * kept / 100 + points_per_skill * acting / 10

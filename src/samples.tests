@@ -45,14 +45,15 @@ pub fn small_play(edit rng: random.Rng) -> Play {
 
   for _ in 0..rng.between(1, 7) {
     on_stage = rng.sample<Size>([0, 1, 2, 3, 4], rng.between(1, 3))
-    scenes.push(Scene { ..scene(on_stage, rng.between(1, 8)), is_cut: rng.chance(0.25) })
+    written = scene(on_stage, rng.between(1, 8))
+    scenes.push(Scene { ..written, staging: if rng.chance(0.25) { :cut } else { :acted } })
   }
 
   Play("Small", :comedy, roles, scenes)
 }
 
 pub fn with_cuts(take play: Play, cuts: [Size]) -> Play {
-  for at in cuts { play.set_cut(at, true) }
+  for at in cuts { play.set_staging(at, :cut) }
   play
 }
 
@@ -75,7 +76,10 @@ pub fn plain_season(actor_count: Size, wage: Size, nights: Size = 10) -> Season 
 
 // Cuts the scenes whose bits are set, and restores the others.
 pub fn with_bits_cut(take play: Play, bits: Int) -> Play {
-  for at in 0..play.scenes.size { play.set_cut(at, ((bits >> at) & 1) == 1) }
+  for at in 0..play.scenes.size {
+    play.set_staging(at, if ((bits >> at) & 1) == 1 { :cut } else { :acted })
+  }
+
   play
 }
 
@@ -104,7 +108,10 @@ pub fn reports_the_holes(screen: Str, play: Play) -> Bool {
   var count = 0
   for at, played in play.scenes {
     for earlier, lost in play.scenes[..at] {
-      if played.is_cut or not lost.is_cut or not played.needs.has(earlier) { continue }
+      if played.staging is :cut or lost.staging is not :cut or not played.needs.has(earlier) {
+        continue
+      }
+
       complaint = printed.get(count) else return false
       if not complaint.contains(" {lost.fact}.") { return false }
       if not complaint.replace(",", "").lower_ascii().contains("scene {at + 1} ") { return false }

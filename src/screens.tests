@@ -18,8 +18,8 @@ fn troubled_tour() -> Tour {
   }
 
   var tour = Tour(plain)
-  tour.set_cuts(0, [1], true)
-  tour.set_cuts(1, [0], true)
+  tour.set_staging(0, [1], :cut)
+  tour.set_staging(1, [0], :cut)
   tour
 }
 

@@ -1,6 +1,6 @@
 // The state of a tour, and the moves that the player can make.
 import ./casting
-import ./play { Play, is_revision }
+import ./play { Play, Staging, is_revision }
 import ./production { Actor, Production, cannot_be_cast }
 import ./review { Review, Takings }
 import ./season { Member, Season, Town }
@@ -66,17 +66,17 @@ pub spec fn keeps_the_cuts(before: [Script], after: [Script]) -> Bool {
   before.size <= after.size and every at, script in before { after[at].play == script.play }
 }
 
-// Just these scenes of this script are cut or restored.
+// Just these scenes of this script are now staged this way.
 pub spec fn revises(
   before: [Script],
   after: [Script],
   script: Int,
   scenes: [Int],
-  is_cut: Bool,
+  staging: Staging,
 ) -> Bool {
   0 <= script < before.size
     and after.size == before.size
-    and is_revision(before[script].play, after[script].play, scenes, is_cut)
+    and is_revision(before[script].play, after[script].play, scenes, staging)
     and every at, other in before {
       after[at].showings == other.showings and (at == script or after[at].play == other.play)
     }
@@ -181,10 +181,10 @@ pub fn Tour.dismiss(edit self, name: Str) -> Member {
   @company.remove(at)
 }
 
-// Cuts or restores all of these scenes, or else none of them.
-pub fn Tour.set_cuts(edit self, script: Int, scenes: [Int], is_cut: Bool) {
+// Changes all of these scenes, or else none of them.
+pub fn Tour.set_staging(edit self, script: Int, scenes: [Int], staging: Staging) {
   claim if fails { identical(self, old self) }
-  claim if succeeds { revises(old @trunk, @trunk, script, scenes, is_cut) }
+  claim if succeeds { revises(old @trunk, @trunk, script, scenes, staging) }
 
   // Cuts are free.
   claim identical(self, Tour { ..old self, trunk: @trunk })
@@ -193,7 +193,7 @@ pub fn Tour.set_cuts(edit self, script: Int, scenes: [Int], is_cut: Bool) {
   var play = copy @script(script).play
   for scene in scenes {
     if not 0 <= scene < play.scenes.size { fail Refusal.no_such_scene }
-    play.set_cut(scene, is_cut)
+    play.set_staging(scene, staging)
   }
 
   if play.kept_scenes().is_empty() { fail Refusal.nothing_left }

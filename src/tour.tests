@@ -46,15 +46,15 @@ test "a show is judged by the town's own critic, and fame follows the stars" {
   plain.plays[0] = whodunit()
   plain.roads[0][0].critic = critic
   var tour = arrived(plain)
-  tour.set_cuts(0, [0], true)
+  tour.set_staging(0, [0], :cut)
   expect tour.perform(0).show?.review.stars == stars and tour.fame == fame
 }
 
 test "the curtain stays down on a play that can't be cast" {
   var tour = arrived(plain_season(2, 10))
-  tour.set_cuts(0, [1], true)
+  tour.set_staging(0, [1], :cut)
   expect tour.perform(0) fails :cannot_cast(0)
-  tour.set_cuts(0, [1], false)
+  tour.set_staging(0, [1], :acted)
   expect tour.perform(0).show is not none
 }
 
@@ -67,8 +67,8 @@ test "moves are refused out of turn, out of range and beyond the cash box" {
   tour.go(0)
   expect tour.go(0) fails :already_in_town
   expect tour.perform(3) fails :no_such_play
-  expect tour.set_cuts(0, [0, 3], true) fails :no_such_scene
-  expect tour.set_cuts(0, [0, 1, 2], true) fails :nothing_left
+  expect tour.set_staging(0, [0, 3], :cut) fails :no_such_scene
+  expect tour.set_staging(0, [0, 1, 2], :cut) fails :nothing_left
   expect tour == arrived(plain_season(2, 10))
 }
 
@@ -107,7 +107,7 @@ test "a tour ends after its last night, without fuel, or without actors" {
   expect tour.phase == :over(ending)
   expect tour.go(0) fails :tour_is_over
   expect tour.perform(0) fails :tour_is_over
-  expect tour.set_cuts(0, [0], true) fails :tour_is_over
+  expect tour.set_staging(0, [0], :cut) fails :tour_is_over
 }
 
 test "whoever has played the most roles gives notice, and leaves after one more paid night" {
