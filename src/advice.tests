@@ -83,7 +83,7 @@ fn with_only(play: Play, roles: [Size]) -> Play {
     roles: old_scene.roles.filter(at => roles.has(at)),
   })
 
-  Play(play.title, play.genre, play.roles, scenes)
+  Play(play.title, play.genre, play.roles[..play.narrator()], scenes)
 }
 
 test "the roles that are blamed really can't be covered, and each of them is to blame" {

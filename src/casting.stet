@@ -178,7 +178,7 @@ pub fn cast(play: Play, actors: [Actor]) -> Production? {
   claim if result is some(made) { made.play == play and made.actors == actors }
   claim if result is none { cannot_be_cast(play, actors.size) }
 
-  // Nobody is credited with a role whose scenes have all been cut.
+  // Nobody is credited with a role that's never on stage.
   claim if result is some(made) {
     every role, actor in made.actor_of {
       if actor is not none {

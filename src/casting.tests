@@ -1,7 +1,10 @@
 import random
 import ./play { Genre, Role }
 import ./playwright
-import ./samples { average_actors, haunting, role, scene, small_play, with_bits_cut, with_cuts }
+import ./samples {
+  as_played, average_actors, haunting, partly_narrated, role, scene, small_play, with_bits_cut,
+  with_cuts, with_narration,
+}
 
 test "a role is doubled when it has to be, and a cut can undo that or help" {
   expect cast(haunting(), average_actors(2)) is some(made) and made.actor_of[0] == made.actor_of[2]
@@ -16,7 +19,7 @@ test "roles go to the actors who suit them" {
   tragedian = Actor { name: "Ada", comic: 1, serious: 5 }
   clown = Actor { name: "Bo", comic: 5, serious: 1 }
   made = cast(Play("Lear", :tragedy, roles, [scene([0, 1], 10)]), [tragedian, clown])
-  expect made?.actor_of == [1, 0]
+  expect made?.actor_of == [1, 0, none]
 }
 
 test "nobody doubles while an equally good actor is idle" {
@@ -26,7 +29,7 @@ test "nobody doubles while an equally good actor is idle" {
 // A model that runs the show by the clock, and remembers what each actor last wore and until when.
 fn survives_the_night(play: Play, actor_of: [Int]) -> Bool {
   var clock = 0, last_worn = Map<Int, (Size, Int)>()
-  for scene in play.scenes.filter(scene => scene.staging is not :cut) {
+  for scene in as_played(play) {
     for role in scene.roles {
       if last_worn.get(actor_of[role]) is some((worn, until)) and worn != role {
         if until + play.roles[role].dressing > clock { return false }
@@ -43,7 +46,7 @@ fn survives_the_night(play: Play, actor_of: [Int]) -> Bool {
 
 fn model_merit(play: Play, actors: [Actor], actor_of: [Int]) -> Int {
   var merit = 0, seen = Set<Size>()
-  for scene in play.scenes.filter(scene => scene.staging is not :cut) {
+  for scene in as_played(play) {
     for role in scene.roles {
       actor = actors[actor_of[role]]
       merit += scene.minutes
@@ -59,37 +62,58 @@ fn model_merit(play: Play, actors: [Actor], actor_of: [Int]) -> Int {
   merit
 }
 
-test "the search agrees with trying every casting on the night" {
-  for seed in 0..400 {
-    var rng = random.new(seed)
-    play = small_play(edit rng)
-    var actors = List<Actor>()
-    for count in 1..=4 {
-      actors.push(Actor { name: "Actor", comic: rng.between(1, 5), serious: rng.between(1, 5) })
-      castings =
-        List.filled_by(count.pow(5), n => List.filled_by(5, at => n / count.pow(at) % count))
-      working = castings.filter(casting => survives_the_night(play, casting))
-      found = cast(play, actors)
-      expect (found is none) == working.is_empty()
-      expect can_cast(play, count) != working.is_empty()
-      expect (fewest_actors(play) > count) == working.is_empty()
+// Tries every way to give out the first `role_count` roles.
+fn check_against_every_casting(play: Play, role_count: Size, edit rng: random.Rng) {
+  var actors = List<Actor>()
+  for count in 1..=4 {
+    actors.push(Actor { name: "Actor", comic: rng.between(1, 5), serious: rng.between(1, 5) })
+    castings = List.filled_by(count.pow(role_count), n => {
+      List.filled_by(role_count, at => n / count.pow(at) % count)
+    })
 
-      made = found else continue
-      chosen = made.actor_of.map(actor => Int(actor else 0))  // The model ignores cut roles.
-      expect working.has(chosen)
-      best = working.map(casting => model_merit(play, actors, casting)).max()
-      expect best == model_merit(play, actors, chosen)
-    }
+    working = castings.filter(casting => survives_the_night(play, casting))
+    found = cast(play, actors)
+    expect (found is none) == working.is_empty()
+    expect can_cast(play, count) != working.is_empty()
+    expect (fewest_actors(play) > count) == working.is_empty()
+
+    made = found else continue
+
+    // The model ignores cut roles.
+    chosen = made.actor_of[..role_count].map(actor => Int(actor else 0))
+    expect working.has(chosen)
+    best = working.map(casting => model_merit(play, actors, casting)).max()
+    expect best == model_merit(play, actors, chosen)
   }
 }
 
-test "a generated play, however it's cut, can be cast with as many actors as it's said to need" (
+test "the search agrees with trying every casting on the night" {
+  set_time_limit(120s)
+  for seed in 0..400 {
+    var rng = random.new(seed)
+    play = small_play(edit rng)
+    check_against_every_casting(play, 5, edit rng)
+  }
+}
+
+test "it also agrees when the Narrator is a sixth role" {
+  set_time_limit(120s)
+  for seed in 0..150 {
+    var rng = random.new(seed)
+    play = partly_narrated(small_play(edit rng), edit rng)
+    check_against_every_casting(play, 6, edit rng)
+  }
+}
+
+test "a generated play, however it's staged, can be cast with as many actors as it's said to need" (
   seed: Int,
   genre: Genre,
   cuts: u16,
+  is_narrated: Bool,
 ) {
   var rng = random.new(seed)
-  play = with_bits_cut(playwright.write(edit rng, genre), cuts)
+  var play = with_bits_cut(playwright.write(edit rng, genre), cuts)
+  if is_narrated { play = partly_narrated(play, edit rng) }
   needed = fewest_actors(play)
   made = cast(play, average_actors(needed)) else panic("it needs more than it said")
   expect survives_the_night(play, made.actor_of.map(actor => Int(actor else 0)))
@@ -104,11 +128,18 @@ test "the better actor doubles only if that gains more than the cost of a pair o
   scenes = [scene([0], 60), scene([1], minutes)]
   play = Play("Two", :tragedy, [role("King", 1), role("Page", 1)], scenes)
   actors = [4, 3].map(serious => Actor { name: "Actor", comic: 1, serious })
-  expect cast(play, actors)?.actor_of == [0, if is_doubled { 0 } else { 1 }]
+  expect cast(play, actors)?.actor_of == [0, if is_doubled { 0 } else { 1 }, none]
 }
 
 test "a play with as many roles as are allowed can be cast" {
   roles = List.filled(12, role("Guest", 3))
   play = Play("Twelve", :comedy, roles, List.filled_by(12, at => scene([at], 5)))
   expect fewest_actors(play) == 2 and cast(play, average_actors(2)) is not none
+}
+
+test "and so can one with the Narrator as well" {
+  roles = List.filled(12, role("Guest", 3))
+  whole = Play("Thirteen", :comedy, roles, List.filled_by(13, at => scene([at % 12], 5)))
+  made = cast(with_narration(whole, [12]), average_actors(2)) else panic("two can take turns")
+  expect made.actor_of.count(actor => actor is not none) == 13
 }

@@ -36,7 +36,7 @@ test "however a small play is cut, every issue prints all of its holes and no ot
 test "the paper prints all the holes that any cuts make in a generated play" {
   var rng = random.new(1), most_holes = 0
   whole = playwright.write(edit rng, each(Genre.all))
-  an_actor_each: List<Size?> = List.filled_by(whole.roles.size, at => some(Size(at)))
+  an_actor_each: List<Size?> = List.filled_by(whole.narrator(), at => some(Size(at))) + [none]
   for bits in 0..(1 << whole.scenes.size) - 1 {
     play = with_bits_cut(whole, bits)
     paper = notice(reviewed(Production.of(play, average_actors(12), an_actor_each)), bits)

@@ -1,11 +1,14 @@
-// A play: its roles, its scenes, the cuts that the player has made, and what those cuts do to the
-// running time and to the plot. Roles and scenes are known by their positions in the play.
+// A play: its roles, its scenes, which of them the player has cut or had narrated, and what that
+// does to the running time and to the plot. Roles and scenes are known by their positions.
 
 // The stage is dark for this long between one scene and the next.
 pub const blackout_minutes = 2
 
-// The search for a casting takes time in proportion to 3 to the power of the number of roles.
-pub const max_roles = 12
+const narration_minutes = 3
+
+// The search for a casting takes time in proportion to 3 to the power of the number of roles. This
+// is twelve and the Narrator.
+pub const max_roles = 13
 
 pub type Minutes = Int where 1 <= it <= 60
 pub type Appeal = Int where 1 <= it <= 5
@@ -13,11 +16,19 @@ pub type Genre = comedy | tragedy | mystery | adventure
 pub type Style = comic | serious
 
 // What the player has decided to do with a scene.
-pub type Staging = acted | cut
+pub type Staging = acted | narrated | cut
 
 // `dressing` is how long the costume takes to put on.
 pub data Role { name: Text, style: Style, costume: Text, dressing: Minutes }
 
+const narrator_role = Role {
+  name: "the Narrator",
+  style: :serious,
+  costume: "a shawl",
+  dressing: 2,
+}
+
+// `roles` and `minutes` are as the scene was written, however it's staged.
 pub data Scene {
   action: Text,
   fact: Text,  // What the audience learns here, worded to follow "nobody told us that".
@@ -28,32 +39,55 @@ pub data Scene {
   staging: Staging = :acted,
 }
 
+pub fn Scene.running_minutes(self) -> Size {
+  match @staging {
+    :acted => @minutes
+    :narrated => narration_minutes
+    :cut => 0
+  }
+}
+
+// Returns how many people the audience sees.
+pub fn Scene.headcount(self) -> Size {
+  match @staging {
+    :acted => @roles.size
+    :narrated => 1
+    :cut => 0
+  }
+}
+
+// The last role is always the Narrator. Like any role that's never on stage, it goes unlisted and
+// needs no actor while nothing is narrated.
 pub type Play {
   pub readonly title: Text,
   pub readonly genre: Genre,
   pub readonly roles: List<Role>,
   pub readonly scenes: List<Scene>,
 }
-  claim @roles.size <= max_roles and @scenes.size > 0
-  claim every scene in @scenes { scene.roles.all(role => role < @roles.size) }
+  claim 1 <= @roles.size <= max_roles and @scenes.size > 0
+  claim every scene in @scenes { scene.roles.all(role => role < @roles.size - 1) }
   claim every at, scene in @scenes { scene.needs.all(need => need < at) }
 
+// Adds the Narrator to these roles.
 pub fn Play.new(
   title: Str,
   genre: Genre,
   take roles: List<Role>,
   take scenes: List<Scene>,
 ) -> Play {
-  if roles.size > max_roles or scenes.is_empty() { panic("a play is the wrong size") }
+  if roles.size >= max_roles or scenes.is_empty() { panic("a play is the wrong size") }
   for at, scene in scenes {
     if not scene.roles.all(role => role < roles.size) { panic("a scene has an unknown role") }
     if not scene.needs.all(need => need < at) { panic("a scene needs one that isn't earlier") }
   }
 
+  roles.push(narrator_role)
   Play { title, genre, roles, scenes }
 }
 
-// The scene at `scene` is played, but the one at `missing`, which it relies on, isn't.
+pub fn Play.narrator(self) -> Size { @roles.size - 1 }
+
+// The scene at `scene` remains, but the one at `missing`, which it relies on, is cut.
 pub data Hole { scene: Size, missing: Size }
 
 // `after` is `before` with just these scenes staged this way, and nothing else changed.
@@ -73,7 +107,7 @@ pub fn Play.set_staging(edit self, scene: Size, staging: Staging) {
   @scenes[scene].staging = staging
 }
 
-// Returns the positions of the scenes that will be played.
+// Returns the positions of the scenes that will be acted or narrated.
 pub fn Play.kept_scenes(self) -> List<Size> {
   var kept = List<Size>()
   for at, scene in @scenes {
@@ -85,29 +119,37 @@ pub fn Play.kept_scenes(self) -> List<Size> {
 
 pub fn Play.running_minutes(self) -> Int {
   kept = @scenes.filter(scene => scene.staging is not :cut)
-  kept.sum(scene => Int(scene.minutes)) + blackout_minutes * max(kept.size - 1, 0)
+  kept.sum(scene => Int(scene.running_minutes())) + blackout_minutes * max(kept.size - 1, 0)
+}
+
+fn Play.appears_in(self, role: Size, scene: Scene) -> Bool {
+  match scene.staging {
+    :acted => scene.roles.has(role)
+    :narrated => role == @narrator()
+    :cut => false
+  }
 }
 
 pub fn Play.has_on_stage(self, role: Size, scene: Size) -> Bool {
   require scene < @scenes.size
 
-  @scenes[scene].staging is not :cut and @scenes[scene].roles.has(role)
+  @appears_in(role, @scenes[scene])
 }
 
-// This is 0 for a role whose scenes have all been cut.
+// This is 0 for a role that needs no actor.
 pub fn Play.minutes_on_stage(self, role: Size) -> Int {
-  @scenes.sum(scene => if scene.staging is not :cut and scene.roles.has(role) {
-    scene.minutes
-  } else {
-    0
-  })
+  @scenes.sum(scene => if @appears_in(role, scene) { Int(scene.running_minutes()) } else { 0 })
 }
 
 // The scenes that are played in between, with a blackout before each, and one more after the last.
 pub spec fn Play.time_offstage(self, earlier: Int, later: Int) -> Int {
   if not 0 <= earlier < later < @scenes.size { return 0 }
   between = @scenes[earlier + 1..later]
-  between.sum(scene => if scene.staging is :cut { 0 } else { 2 + scene.minutes }) + 2
+  2 + between.sum(scene => match scene.staging {
+    :acted => 2 + scene.minutes
+    :narrated => 2 + 3
+    :cut => 0
+  })
 }
 
 // Returns the time from the end of one scene to the start of a later one.
@@ -117,7 +159,7 @@ pub fn Play.minutes_between(self, earlier: Size, later: Size) -> Int {
 
   var minutes = blackout_minutes
   for scene in @scenes[earlier + 1..later] {
-    if scene.staging is not :cut { minutes += scene.minutes + blackout_minutes }
+    if scene.staging is not :cut { minutes += scene.running_minutes() + blackout_minutes }
   }
 
   minutes

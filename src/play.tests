@@ -1,4 +1,4 @@
-import ./samples { haunting, scene, with_cuts }
+import ./samples { haunting, scene, with_cuts, with_narration }
 
 test "a cut shortens the play, and the wait between the scenes around it" {
   whole = haunting()
@@ -31,4 +31,24 @@ test "a hole doesn't spread down a chain of scenes" {
   }
 
   expect with_cuts(chain, [0]).holes() == [Hole { scene: 1, missing: 0 }]
+}
+
+test "a narrated scene lasts three minutes, between the usual blackouts" {
+  play = with_narration(haunting(), [1])
+  expect play.kept_scenes() == [0, 1, 2]
+  expect play.running_minutes() == 29 and play.minutes_between(0, 2) == 7
+}
+
+test "the Narrator is the last role, and is alone on stage in just the narrated scenes" {
+  expect haunting().roles[3]
+    == Role { name: "the Narrator", style: :serious, costume: "a shawl", dressing: 2 }
+  expect haunting().minutes_on_stage(3) == 0
+
+  play = with_narration(haunting(), [0, 2])
+  expect List.filled_by(4, role => play.minutes_on_stage(role)) == [0, 6, 0, 6]
+}
+
+test "a narrated scene tells its fact, and still needs its own setups" {
+  expect with_narration(haunting(), [0]).holes().is_empty()
+  expect with_narration(with_cuts(haunting(), [0]), [2]).holes() == [Hole { scene: 2, missing: 0 }]
 }

@@ -15,7 +15,7 @@ test "every word is filled in, every role appears, and a needed scene has a fact
     texts = play.scenes.map(scene => "{play.title} {scene.action} {scene.fact}")
     expect not texts.any(text => text.contains("$") or text.contains("~"))
     expect Set.of(play.roles.map(role => role.name)).size == play.roles.size
-    for role in 0..play.roles.size { expect play.minutes_on_stage(role) > 0 }
+    for role in 0..play.narrator() { expect play.minutes_on_stage(role) > 0 }
     for scene in play.scenes {
       expect Set.of(scene.roles).size == scene.roles.size > 0
       expect scene.needs.all(need => not play.scenes[need].fact.is_empty())
@@ -29,7 +29,7 @@ test "even the last actor on the bus has a scene to play" {
 
 test "six actors have to double up, and can usually manage it" {
   plays = many_plays()
-  expect plays.all(play => play.roles.size > 6)
+  expect plays.all(play => play.roles[..play.narrator()].size > 6)
   expect plays.count(play => casting.fewest_actors(play) <= 6) > plays.size * 3 / 4
 }
 

@@ -42,9 +42,11 @@ pub spec fn clashes(play: Play, from: Int, to: Int) -> Bool {
 }
 
 pub spec fn is_on_stage(play: Play, role: Int, scene: Int) -> Bool {
-  0 <= scene < play.scenes.size
-    and play.scenes[scene].staging is not :cut
-    and any other in play.scenes[scene].roles { other == role }
+  0 <= scene < play.scenes.size and match play.scenes[scene].staging {
+    :acted => any other in play.scenes[scene].roles { other == role }
+    :narrated => role == play.roles.size - 1
+    :cut => false
+  }
 }
 
 spec fn is_fully_cast(play: Play, actor_count: Int, actor_of: [Size?]) -> Bool {

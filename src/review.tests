@@ -58,7 +58,7 @@ test "each hole costs stars, and the script is marked on the appeal that remains
 
 test "the acting is the average skill in each role's style, minute for minute" {
   actors = [1, 2, 5].map(serious => Actor { name: "Actor", comic: 4, serious })
-  show = Production.of(haunting(), actors, [0, 1, 2]) else panic("nobody doubles")
+  show = Production.of(haunting(), actors, [0, 1, 2, none]) else panic("nobody doubles")
 
   // The Ghost is on for 10 minutes, the Maid for 28 and the Knight for 12.
   expect review(show, :fair).acting_tenths == 10 * (10 * 1 + 28 * 2 + 12 * 5) / 50

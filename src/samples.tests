@@ -57,6 +57,29 @@ pub fn with_cuts(take play: Play, cuts: [Size]) -> Play {
   play
 }
 
+pub fn with_narration(take play: Play, told: [Size]) -> Play {
+  for at in told { play.set_staging(at, :narrated) }
+  play
+}
+
+// Narrates about a third of the scenes, whether or not the game would allow it.
+pub fn partly_narrated(take play: Play, edit rng: random.Rng) -> Play {
+  for at in 0..play.scenes.size {
+    if rng.chance(0.33) { play.set_staging(at, :narrated) }
+  }
+
+  play
+}
+
+// The scenes that the audience sees, for models that don't rely on the code's own account of them.
+pub fn as_played(play: Play) -> List<Scene> {
+  play.scenes.filter_map(written => match written.staging {
+    :acted => some(written)
+    :narrated => some(Scene { ..written, roles: [play.roles.size - 1], minutes: 3 })
+    :cut => none
+  })
+}
+
 pub fn average_actors(count: Size) -> List<Actor> {
   List.filled_by(count, at => Actor { name: "Actor {at + 1}", comic: 3, serious: 3 })
 }

@@ -2,20 +2,20 @@
 // actor has two rivals, and a search only gives up when it has ruled out every such sharing.
 part of casting
 
-spec fn is_set(roles: Int) -> Bool { 0 <= roles < 1 << 12 }
+spec fn is_set(roles: Int) -> Bool { 0 <= roles < 1 << 13 }
 
-spec fn holds(roles: Int, role: Int) -> Bool { 0 <= role < 12 and (roles & (1 << role)) != 0 }
+spec fn holds(roles: Int, role: Int) -> Bool { 0 <= role < 13 and (roles & (1 << role)) != 0 }
 
 proof fn adding_a_role(roles: Int, role: Int) {
-  require is_set(roles), 0 <= role < 12
+  require is_set(roles), 0 <= role < 13
   claim is_set(roles | (1 << role))
-  claim every other in 0..12 {
+  claim every other in 0..13 {
     holds(roles | (1 << role), other) == (holds(roles, other) or other == role)
   }
 }
 
 proof fn staying_apart(roles: Int, role: Int, rivals: Int) {
-  require is_set(roles), is_set(rivals), 0 <= role < 12
+  require is_set(roles), is_set(rivals), 0 <= role < 13
   require (roles & rivals) == 0, not holds(rivals, role)
   claim ((roles | (1 << role)) & rivals) == 0
 }
@@ -38,8 +38,8 @@ spec fn are_rivals(play: Play, rivals: [Roles]) -> Bool {
 }
 
 spec fn are_known(roles: [Size], rivals: [Roles]) -> Bool {
-  roles.size <= 12
-    and rivals.size <= 12
+  roles.size <= 13
+    and rivals.size <= 13
     and (every role in roles { role < rivals.size })
     and every others in rivals { is_set(others) }
 }
@@ -153,7 +153,7 @@ spec fn members_of(roles: [Size], set: Int) -> Int {
 
   role = roles.last() else return 0
   earlier = roles[..roles.size - 1]
-  if set < 1 << earlier.size or role >= 12 { return members_of(earlier, set) }
+  if set < 1 << earlier.size or role >= 13 { return members_of(earlier, set) }
   members_of(earlier, set - (1 << earlier.size)) | (1 << role)
 }
 
@@ -203,13 +203,13 @@ proof fn everybody_has_everything(roles: [Size], actor_of: [Size?], actor_count:
 }
 
 proof fn top_bit(a: Int, b: Int, size: Int) {
-  require 0 <= size < 12, 0 <= a < 1 << size, 0 <= b < 1 << size, (a & b) == 0
+  require 0 <= size < 13, 0 <= a < 1 << size, 0 <= b < 1 << size, (a & b) == 0
   claim ((a + (1 << size)) & b) == 0 and ((a + (1 << size)) | b) == (a | b) + (1 << size)
   claim (a & (b + (1 << size))) == 0 and (a | (b + (1 << size))) == (a | b) + (1 << size)
 }
 
 proof fn shares_add_up(roles: [Size], actor_of: [Size?], actor: Int) {
-  require roles.size <= 12, actor >= 0
+  require roles.size <= 13, actor >= 0
 
   spec others = given_to(roles, actor_of, 0, actor)
   spec share = given_to(roles, actor_of, actor, actor + 1)
