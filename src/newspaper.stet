@@ -1,7 +1,7 @@
 // The morning's review of a show, and the count at the box office.
 import ./play { Hole, Play }
 import ./production { Production }
-import ./prose { listed, money, paragraph }
+import ./prose { capitalized, listed, money, paragraph, scenes_named }
 import ./review { Stars, full_evening_minutes }
 import ./tour { Show }
 
@@ -27,6 +27,10 @@ table script_remark(kept_percent: Int) -> Str {
   40..=69 => "The script has been pruned with an ax."
   70..=99 => "We missed a scene or two."
   else    => "Not a line was lost."
+}
+
+fn narration_remark(scenes: [Size]) -> Text {
+  "{capitalized(scenes_named(scenes))} {if scenes.size == 1 { "was" } else { "were" }} only narrated."
 }
 
 fn busiest_remark(show: Production) -> Text? {
@@ -63,9 +67,10 @@ pub fn notice(show: Show, issue: Size) -> Text {
   var remarks: List<Text> = [
     "{play.title} played to {show.audience.with_noun("person", "people")}.",
     script_remark(verdict.kept_percent),
-    acting_remark(verdict.acting_tenths),
   ]
 
+  if not verdict.narrated.is_empty() { remarks.push(narration_remark(verdict.narrated)) }
+  remarks.push(acting_remark(verdict.acting_tenths))
   if busiest_remark(show.production) is some(remark) { remarks.push(remark) }
   if not verdict.has_ending { remarks.push("It didn't so much end as stop.") }
   if verdict.minutes < full_evening_minutes {

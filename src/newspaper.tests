@@ -1,10 +1,10 @@
 import random
 import ./casting
-import ./play { Genre }
+import ./play { Genre, Staging }
 import ./playwright
 import ./samples {
   average_actors, haunting, printed_holes, reports_the_holes, role, scene, whodunit, with_bits_cut,
-  with_cuts,
+  with_cuts, with_narration,
 }
 
 fn staged(play: Play, actor_count: Size) -> Show {
@@ -70,4 +70,24 @@ test "the paper complains of short measure only below an hour" {
   (minutes, is_short) = each((59, true), (60, false))
   solo = Play("Solo", :comedy, [role("Fool", 1)], [scene([0], minutes)])
   expect notice(staged(solo, 1), 0).contains("over in") == is_short
+}
+
+test "the narrated scenes are named straight after the remark on the script" {
+  (told, remarks) = each(
+    ([4], "We missed a scene or two. Scene 5 was only narrated. The acting"),
+    ([1, 3], "with an ax. Scenes 2 and 4 were only narrated. The acting"),
+    ([0, 2, 4], "with an ax. Scenes 1, 3 and 5 were only narrated. The acting"),
+  )
+
+  paper =
+    notice(staged(with_narration(whodunit(), told.map(at => Size(at))), 1), 0).replace("\n  |", "")
+  expect paper.contains(remarks) and paper.contains("appeared as Sleuth and the Narrator.")
+  expect not paper.contains("end as stop")
+}
+
+test "however a small play is cut and narrated, the paper prints all of its holes and no others" {
+  var play = whodunit()
+  for at in 0..play.scenes.size { play.set_staging(at, each(Staging.all)) }
+  if play.kept_scenes().is_empty() { return }
+  expect reports_the_holes(notice(staged(play, 1), 0), play)
 }

@@ -117,6 +117,10 @@ pub fn Play.kept_scenes(self) -> List<Size> {
   kept
 }
 
+pub fn Play.narrated_scenes(self) -> List<Size> {
+  @kept_scenes().filter(at => @scenes[at].staging is :narrated)
+}
+
 pub fn Play.running_minutes(self) -> Int {
   kept = @scenes.filter(scene => scene.staging is not :cut)
   kept.sum(scene => Int(scene.running_minutes())) + blackout_minutes * max(kept.size - 1, 0)

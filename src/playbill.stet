@@ -4,13 +4,7 @@ import ./advice { RushedChange }
 import ./casting
 import ./play { Play }
 import ./production { Actor, Production }
-import ./prose { capitalized, letter, listed, paragraph }
-
-fn numbers(scenes: [Size]) -> Text { listed(scenes.map(at => "{at + 1}")) }
-
-fn scenes_named(scenes: [Size]) -> Text {
-  "{if scenes.size == 1 { "scene" } else { "scenes" }} {numbers(scenes)}"
-}
+import ./prose { capitalized, letter, listed, numbers, paragraph, scenes_named }
 
 fn minutes(count: Int) -> Text { count.with_noun("minute", "minutes") }
 

@@ -27,6 +27,12 @@ pub fn money(amount: Int) -> Text { "${amount.with_commas()}" }
 // The player numbers things from 1, and knows plays by letters.
 pub fn letter(position: Int) -> Text { "{Char(u8('A' + position))}" }
 
+pub fn numbers(scenes: [Size]) -> Text { listed(scenes.map(at => "{at + 1}")) }
+
+pub fn scenes_named(scenes: [Size]) -> Text {
+  "{if scenes.size == 1 { "scene" } else { "scenes" }} {numbers(scenes)}"
+}
+
 // Returns whole lines. The label starts the first, and the others are indented to match.
 pub fn paragraph(text: Str, label: Str = "") -> Text {
   var lines = ""

@@ -8,6 +8,7 @@ pub const ticket_price = 3
 const script_points = 60
 const points_per_skill = 8
 const no_ending_penalty = 15
+const narration_penalty = 3
 
 // Percentages of the audience who ask for their money back.
 const refunds_per_hole = 12
@@ -32,15 +33,16 @@ table stars_for(points: Int) -> Stars {
 
 pub data Review {
   holes: List<Hole>,
+  narrated: List<Size>,
   has_ending: Bool,
   minutes: Int,
-  kept_percent: Int,   // How much of the script's appeal survived the cuts.
+  kept_percent: Int,   // How much of the script's appeal is in the acted scenes.
   acting_tenths: Int,  // The average skill on show, from 10 to 50.
   stars: Stars,
 }
 
 fn kept_percent(play: Play) -> Int {
-  kept = play.scenes.sum(scene => if scene.staging is :cut { 0 } else { Int(scene.appeal) })
+  kept = play.scenes.sum(scene => if scene.staging is :acted { Int(scene.appeal) } else { 0 })
   100 * kept / play.scenes.sum(scene => Int(scene.appeal))
 }
 
@@ -75,7 +77,8 @@ pub spec fn stars_due(review: Review, critic: Critic) -> Int {
   }
 
   earned = 60 * review.kept_percent / 100 + 40 * review.acting_tenths / 50
-  points = earned - per_hole * review.holes.size - if review.has_ending { 0 } else { 15 }
+  lost = per_hole * review.holes.size + 3 * review.narrated.size
+  points = earned - lost - if review.has_ending { 0 } else { 15 }
   if points >= 90 { return 5 }
   if points >= 73 { return 4 }
   if points >= 56 { return 3 }
@@ -88,15 +91,17 @@ pub fn review(show: Production, critic: Critic) -> Review {
   claim result.stars == stars_due(result, critic)
 
   holes = show.play.holes()
+  narrated = show.play.narrated_scenes()
   has_ending = show.play.scenes[show.play.scenes.size - 1].staging is not :cut
   kept = kept_percent(show.play)
   acting = acting_tenths(show)
   var points = script_points * kept / 100 + points_per_skill * acting / 10
-  points -= critic.hole_penalty * holes.size
+  points -= critic.hole_penalty * holes.size + narration_penalty * narrated.size
   if not has_ending { points -= no_ending_penalty }
 
   Review {
     holes,
+    narrated,
     has_ending,
     minutes: show.play.running_minutes(),
     kept_percent: kept,

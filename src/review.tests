@@ -1,6 +1,6 @@
 import ./casting
 import ./production { Actor }
-import ./samples { average_actors, haunting, role, scene, whodunit, with_cuts }
+import ./samples { average_actors, haunting, role, scene, whodunit, with_cuts, with_narration }
 
 fn review_of(cuts: [Size], critic: Critic = :fair) -> Review {
   show = casting.cast(with_cuts(haunting(), cuts), average_actors(3))
@@ -10,6 +10,7 @@ fn review_of(cuts: [Size], critic: Critic = :fair) -> Review {
 test "a whole play is judged on its acting" {
   expect review_of([]) == Review {
     holes: [],
+    narrated: [],
     has_ending: true,
     minutes: 32,
     kept_percent: 100,
@@ -68,4 +69,23 @@ test "a cut loses the scene's own appeal" {
   scenes = [play.Scene { ..scene([0], 30), appeal: 1 }, play.Scene { ..scene([0], 5), appeal: 4 }]
   whole = Play("Two", :comedy, [role("Fool", 1)], scenes)
   expect kept_percent(with_cuts(whole, [0])) == 80 and kept_percent(with_cuts(whole, [1])) == 20
+}
+
+test "a narrated scene loses its appeal and three points more, whatever the critic" {
+  // The acting earns 24 points, so the second and the fourth of these are one short of a star.
+  (appeals, kept, stars) =
+    each(([5, 5, 5, 2], 88, 4), ([4, 4, 4, 2], 85, 3), ([1, 1, 1, 2], 60, 3), ([2, 1, 1, 3], 57, 2))
+
+  scenes = List.filled_by(4, at => play.Scene { ..scene([0], 20), appeal: appeals[at] })
+  told = with_narration(Play("Four", :comedy, [role("Fool", 1)], scenes), [3])
+  show = casting.cast(told, average_actors(1)) else panic("the shawl is quick")
+  verdict = review(show, each(Critic.all))
+  expect verdict.kept_percent == kept and verdict.stars == stars
+  expect verdict.narrated == [3] and verdict.has_ending
+}
+
+test "the Narrator counts toward the acting, as a serious role of three minutes a scene" {
+  actors = [1, 2, 5].map(serious => Actor { name: "Actor", comic: 4, serious })
+  show = Production.of(with_narration(haunting(), [0, 2]), actors, [none, 0, none, 2])
+  expect show is some(made) and review(made, :fair).acting_tenths == 10 * (6 * 1 + 6 * 5) / 12
 }
