@@ -11,7 +11,7 @@ pub type Obstacle =
 
 // The play must be one that this many actors can't perform.
 pub fn obstacle(play: Play, actor_count: Size) -> Obstacle {
-  crowded = play.kept_scenes().filter(at => play.scenes[at].roles.size > actor_count)
+  crowded = play.kept_scenes().filter(at => play.scenes[at].headcount() > actor_count)
   if not crowded.is_empty() { return :crowded(crowded) }
 
   roles = casting.tangle(play, actor_count)

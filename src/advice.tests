@@ -1,7 +1,9 @@
 import random
 import ./play { Genre, Scene }
 import ./playwright
-import ./samples { average_actors, haunting, role, scene, small_play, with_bits_cut, with_cuts }
+import ./samples {
+  average_actors, haunting, partly_narrated, role, scene, small_play, with_bits_cut, with_cuts,
+}
 
 test "the obstacle is a crowded scene, or else the changes that are too quick" {
   expect obstacle(haunting(), 1) == :crowded([0, 2])
@@ -78,23 +80,27 @@ test "nor would any other cuts of a generated play" {
 
 // The same scenes, with everyone else written out of them.
 fn with_only(play: Play, roles: [Size]) -> Play {
-  scenes = play.scenes.map(old_scene => Scene {
-    ..old_scene,
-    roles: old_scene.roles.filter(at => roles.has(at)),
+  scenes = play.scenes.map(old_scene => {
+    if old_scene.staging is :narrated and not roles.has(play.narrator()) {
+      return Scene { ..old_scene, roles: [], minutes: 3, staging: :acted }
+    }
+
+    Scene { ..old_scene, roles: old_scene.roles.filter(at => roles.has(at)) }
   })
 
   Play(play.title, play.genre, play.roles[..play.narrator()], scenes)
 }
 
 test "the roles that are blamed really can't be covered, and each of them is to blame" {
+  is_narrated = each(false, true)
   for seed in 0..300 {
-    var rng = random.new(seed)
-    play = small_play(edit rng)
+    var rng = random.new(seed), play = small_play(edit rng)
+    if is_narrated { play = partly_narrated(play, edit rng) }
     for count in 1..=4 {
       if casting.can_cast(play, count) { continue }
       match obstacle(play, count) {
         :crowded(scenes) => for at, written in play.scenes {
-          expect scenes.has(at) == (written.staging is not :cut and written.roles.size > count)
+          expect scenes.has(at) == (written.staging is :acted and written.roles.size > count)
         }
         :tangled(roles, rushed) => {
           expect not casting.can_cast(with_only(play, roles), count)

@@ -11,8 +11,10 @@ fn minutes(count: Int) -> Text { count.with_noun("minute", "minutes") }
 fn actors_named(count: Int) -> Text { count.with_noun("actor", "actors") }
 
 pub fn summary(play: Play, actor_count: Size) -> Text {
+  narrated = play.narrated_scenes().size
+  aside = if narrated > 0 { " ({narrated} narrated)" } else { Text("") }
   var text = paragraph(
-    "{play.title} has {play.kept_scenes().size} of its {play.scenes.size} scenes, and runs "
+    "{play.title} has {play.kept_scenes().size} of its {play.scenes.size} scenes{aside}, and runs "
       + "{minutes(play.running_minutes())}. It needs {actors_named(casting.fewest_actors(play))}, "
       + "and you have {actor_count}."
   )
@@ -43,10 +45,10 @@ fn scene_notes(play: Play, at: Size) -> Text {
 pub fn script(play: Play, actor_count: Size) -> Text {
   var text = "{play.title.upper_ascii()} ({play.genre.name})\n\n    Min Appeal\n"
   for at, scene in play.scenes {
-    details = if scene.staging is :cut {
-      Text("-- CUT --")
-    } else {
-      "{"{scene.minutes}".pad_start(3)} {"*".repeat(scene.appeal)}"
+    details = match scene.staging {
+      :acted => "{"{scene.minutes}".pad_start(3)} {"*".repeat(scene.appeal)}"
+      :narrated => Text("NARRATED")
+      :cut => Text("-- CUT --")
     }
 
     label = "{"{at + 1}".pad_start(2)}  {details.pad_end(11)}"
@@ -87,7 +89,7 @@ fn chart(play: Play, show: Production?) -> Text {
     "",
     "",
     "",
-    kept.map(at => "{play.scenes[at].minutes}".pad_start(2)).join(" "),
+    kept.map(at => "{play.scenes[at].running_minutes()}".pad_start(2)).join(" "),
   ])
   unicode.format_table(rows, [:left, :left, :right])
 }

@@ -1,4 +1,4 @@
-import ./samples { average_actors, haunting, role, scene, whodunit, with_cuts }
+import ./samples { average_actors, haunting, role, scene, whodunit, with_cuts, with_narration }
 
 test "the summary warns of every hole, and of a cut ending" {
   expect summary(with_cuts(whodunit(), [0, 1]), 4) == """
@@ -49,4 +49,46 @@ test "a hint is a command for that play, unless it needs no cuts or none would h
   expect hint(haunting(), 1, 2) == "It can be cast as it stands.\n"
   expect hint(with_cuts(haunting(), [1]), 1, 1)
     == "No more cutting will help. Start afresh with: restore b\n"
+}
+
+test "a narrated scene remains in the script, with its notes as if it were acted" {
+  expect script(with_narration(haunting(), [0, 2]), 2) == """
+    THE HAUNTING (tragedy)
+
+        Min Appeal
+     1  NARRATED   Things happen.
+                   [2 on stage; sets up 3]
+     2    6 ***    Things happen.
+                   [1 on stage]
+     3  NARRATED   Things happen.
+                   [2 on stage; needs 1]
+
+    The Haunting has 3 of its 3 scenes (2 narrated), and runs 16 minutes. It needs
+    1 actor, and you have 2.
+
+    """
+}
+
+test "in the cast list, a narrated scene has just the Narrator, and so is never crowded" {
+  expect cast_list(with_narration(haunting(), [0]), average_actors(1)) == """
+    Role          Style    Dress     1  2  3
+    Maid          serious     1m     .  #  #
+    Knight        serious    10m     .  .  #
+    The Narrator  serious     2m     #  .  .
+    (minutes)                        3  6 12
+
+    There are too many people on stage in scene 3 for 1 actor.
+
+    """
+}
+
+test "the Narrator can be part of a tangle" {
+  play = Play("Two", :comedy, [role("King", 3)], [scene([0], 5), scene([0], 5)])
+  expect obstacle(with_narration(play, [0]), 1) == """
+    1 actor can't cover King and the Narrator. Too many of them share scenes, or
+    leave no time to change:
+      Scenes  Change                Costume  Takes  Has
+      1 to 2  the Narrator to King  a coat      3m   2m
+
+    """
 }
