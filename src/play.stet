@@ -121,6 +121,23 @@ pub fn Play.narrated_scenes(self) -> List<Size> {
   @kept_scenes().filter(at => @scenes[at].staging is :narrated)
 }
 
+// Why a play can't be left as it's staged, whoever is there to act it.
+pub type Flaw = nothing_left | nothing_acted | narrated_in_a_row
+
+pub fn Play.flaw(self) -> Flaw? {
+  if @scenes.all(scene => scene.staging is :cut) { return :nothing_left }
+  if not @scenes.any(scene => scene.staging is :acted) { return :nothing_acted }
+
+  var follows_narration = false
+  for scene in @scenes {
+    if scene.staging is :cut { continue }
+    if scene.staging is :narrated and follows_narration { return :narrated_in_a_row }
+    follows_narration = scene.staging is :narrated
+  }
+
+  none
+}
+
 pub fn Play.running_minutes(self) -> Int {
   kept = @scenes.filter(scene => scene.staging is not :cut)
   kept.sum(scene => Int(scene.running_minutes())) + blackout_minutes * max(kept.size - 1, 0)

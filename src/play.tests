@@ -1,4 +1,4 @@
-import ./samples { haunting, scene, with_cuts, with_narration }
+import ./samples { haunting, is_allowed, scene, whodunit, with_cuts, with_narration }
 
 test "a cut shortens the play, and the wait between the scenes around it" {
   whole = haunting()
@@ -51,4 +51,10 @@ test "the Narrator is the last role, and is alone on stage in just the narrated 
 test "a narrated scene tells its fact, and still needs its own setups" {
   expect with_narration(haunting(), [0]).holes().is_empty()
   expect with_narration(with_cuts(haunting(), [0]), [2]).holes() == [Hole { scene: 2, missing: 0 }]
+}
+
+test "a play needs an acted scene, and one between any two that are narrated" {
+  var play = whodunit()
+  for at in 0..play.scenes.size { play.set_staging(at, each(Staging.all)) }
+  expect (play.flaw() is none) == is_allowed(play)
 }

@@ -80,6 +80,12 @@ pub fn as_played(play: Play) -> List<Scene> {
   })
 }
 
+// The rule on narrating, read off a line with a letter for each scene that the audience sees.
+pub fn is_allowed(play: Play) -> Bool {
+  letters = as_played(play).map(scene => scene.staging.name[..1]).join("")
+  letters.contains("a") and not letters.contains("nn")
+}
+
 pub fn average_actors(count: Size) -> List<Actor> {
   List.filled_by(count, at => Actor { name: "Actor {at + 1}", comic: 3, serious: 3 })
 }

@@ -197,7 +197,10 @@ pub fn refusal(tour: Tour, why: Refusal) -> Text {
     :no_such_road => "No such town is on offer. Type look to see the choice."
     :no_such_play => "The plays in the trunk are A to {letter(tour.trunk.size - 1)}."
     :no_such_scene => "The play has no such scene, so nothing was changed."
-    :nothing_left => "At least one scene has to stay in, so nothing was changed."
+    :flawed(:nothing_left) => "At least one scene has to stay in, so nothing was changed."
+    :flawed(:nothing_acted) => "At least one scene has to be acted, so nothing was changed."
+    :flawed(:narrated_in_a_row) =>
+      "Two narrated scenes can't follow each other, so nothing was changed."
     :nobody_to_hire => "Nobody here is looking for work."
     :no_such_actor => "Nobody of that name is on the bus."
     :last_actor => "You can't fire your last actor."

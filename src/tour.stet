@@ -1,6 +1,6 @@
 // The state of a tour, and the moves that the player can make.
 import ./casting
-import ./play { Play, Staging, is_revision }
+import ./play { Flaw, Play, Staging, is_revision }
 import ./production { Actor, Production, cannot_be_cast }
 import ./review { Review, Takings }
 import ./season { Member, Season, Town }
@@ -33,7 +33,7 @@ pub type Refusal =
   | no_such_road
   | no_such_play
   | no_such_scene
-  | nothing_left
+  | flawed(Flaw)
   | nobody_to_hire
   | no_such_actor
   | last_actor
@@ -186,7 +186,7 @@ pub fn Tour.set_staging(edit self, script: Int, scenes: [Int], staging: Staging)
   claim if fails { identical(self, old self) }
   claim if succeeds { revises(old @trunk, @trunk, script, scenes, staging) }
 
-  // Cuts are free.
+  // It's free.
   claim identical(self, Tour { ..old self, trunk: @trunk })
 
   @refuse_if_over()
@@ -196,7 +196,7 @@ pub fn Tour.set_staging(edit self, script: Int, scenes: [Int], staging: Staging)
     play.set_staging(scene, staging)
   }
 
-  if play.kept_scenes().is_empty() { fail Refusal.nothing_left }
+  if play.flaw() is some(flaw) { fail Refusal.flawed(flaw) }
   @trunk[script].play = play
 }
 

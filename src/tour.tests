@@ -68,7 +68,7 @@ test "moves are refused out of turn, out of range and beyond the cash box" {
   expect tour.go(0) fails :already_in_town
   expect tour.perform(3) fails :no_such_play
   expect tour.set_staging(0, [0, 3], :cut) fails :no_such_scene
-  expect tour.set_staging(0, [0, 1, 2], :cut) fails :nothing_left
+  expect tour.set_staging(0, [0, 1, 2], :cut) fails :flawed(:nothing_left)
   expect tour == arrived(plain_season(2, 10))
 }
 
@@ -182,4 +182,22 @@ test "anyone but the last actor can be dismissed" {
   expect tour.dismiss("Ada") fails :no_such_actor
   expect tour.dismiss("zED").actor.name == "Zed" and tour.wage_bill() == 10
   expect tour.dismiss("Actor 1") fails :last_actor
+}
+
+test "a change that would leave too much to the Narrator is refused whole, for the first reason" {
+  var tour = Tour(plain_season(2, 10))
+  tour.set_staging(0, [0, 2], :narrated)
+  before = copy tour
+  expect tour.set_staging(0, [1, 3], :narrated) fails :no_such_scene
+  expect tour.set_staging(0, [0, 1, 2], :cut) fails :flawed(:nothing_left)
+  expect tour.set_staging(0, [1], each(Staging.cut, :narrated)) fails :flawed(:nothing_acted)
+  expect tour.set_staging(1, [0, 1], :narrated) fails :flawed(:narrated_in_a_row)
+  expect tour == before
+}
+
+test "the Narrator counts as a role played" {
+  var tour = arrived(plain_season(3, 10))
+  tour.set_staging(0, [1], :narrated)
+  _ = tour.perform(0)
+  expect tour.company.sum(member => Int(member.roles_played)) == 4
 }
