@@ -28,12 +28,12 @@ pub fn obstacle(play: Play, actor_count: Size) -> Obstacle {
 }
 
 // Returns the further cuts that lose the least running time and let the play be cast, or none if no
-// cuts can. It ignores the plot on purpose, since weighing that is the player's game.
+// cuts that are allowed can. It ignores the plot on purpose: weighing that is the player's game.
 pub fn shortest_cuts(play: Play, actor_count: Size) -> List<Size>? {
   var choices: List<List<Size>> = [[]]
   for scene in play.kept_scenes() {
     with_it = choices.map(cuts => cuts + [scene])
-    if play.scenes[scene].roles.size > actor_count {
+    if play.scenes[scene].headcount() > actor_count {
       choices = with_it
     } else {
       choices.append(with_it)
@@ -41,13 +41,12 @@ pub fn shortest_cuts(play: Play, actor_count: Size) -> List<Size>? {
   }
 
   // Each scene that goes takes a blackout with it.
-  choices.sort_by(cuts => (cuts.sum(at => play.scenes[at].minutes + blackout_minutes), cuts.size))
+  lost = play.scenes.map(scene => scene.running_minutes() + blackout_minutes)
+  choices.sort_by(cuts => (cuts.sum(at => lost[at]), cuts.size))
   for cuts in choices {
     var shorter = copy play
     for scene in cuts { shorter.set_staging(scene, :cut) }
-    if not shorter.kept_scenes().is_empty() and casting.can_cast(shorter, actor_count) {
-      return cuts
-    }
+    if shorter.flaw() is none and casting.can_cast(shorter, actor_count) { return cuts }
   }
 
   none

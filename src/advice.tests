@@ -2,7 +2,8 @@ import random
 import ./play { Genre, Scene }
 import ./playwright
 import ./samples {
-  average_actors, haunting, partly_narrated, role, scene, small_play, with_bits_cut, with_cuts,
+  average_actors, haunting, is_allowed, partly_narrated, with_narration, role, scene, small_play,
+  with_cuts,
 }
 
 test "the obstacle is a crowded scene, or else the changes that are too quick" {
@@ -52,11 +53,12 @@ fn loss(play: Play, shorter: Play) -> (Int, Int) {
 }
 
 fn check_against_every_cut(play: Play, count: Size) {
-  versions = List.filled_by((1 << play.scenes.size) - 1, bits => with_bits_cut(play, bits))
-  working = versions.filter(version => {
-    version.kept_scenes().all(at => play.scenes[at].staging is not :cut)
-      and casting.can_cast(version, count)
+  kept = play.kept_scenes()
+  versions = List.filled_by(1 << play.scenes.size, bits => {
+    with_cuts(play, kept.filter(at => ((bits >> at) & 1) == 1))
   })
+
+  working = versions.filter(version => is_allowed(version) and casting.can_cast(version, count))
 
   advised = shortest_cuts(play, count)
   expect (advised is none) == working.is_empty()
@@ -66,16 +68,33 @@ fn check_against_every_cut(play: Play, count: Size) {
 }
 
 test "no other cuts of a small play would lose fewer minutes, or as many in fewer scenes" {
+  is_narrated = each(false, true)
   for seed in 0..300 {
-    var rng = random.new(seed)
-    play = small_play(edit rng)
+    var rng = random.new(seed), play = small_play(edit rng)
+    if is_narrated { play = partly_narrated(play, edit rng) }
     for count in 1..=3 { check_against_every_cut(play, count) }
   }
 }
 
 test "nor would any other cuts of a generated play" {
   var rng = random.new(2)
-  check_against_every_cut(playwright.write(edit rng, each(Genre.all)), each(2, 4))
+  var play = playwright.write(edit rng, each(Genre.all))
+  if each(false, true) { play = with_narration(play, [2, 4, play.scenes.size - 1]) }
+  check_against_every_cut(play, each(2, 4))
+}
+
+test "a narrated scene may be cut, and loses three minutes however long it was written" {
+  scenes = [scene([0, 1], 20), scene([0], 4), scene([1], 30), scene([1], 5)]
+  play = Play("Lear", :tragedy, [role("King", 30), role("Maid", 1)], scenes)
+  expect shortest_cuts(with_narration(play, [0]), 1) == [0]
+}
+
+test "the advice is never a cut that would be refused" {
+  // Scene 2 has to go, and would leave the narrated scenes on either side of it together.
+  scenes = [scene([0], 5), scene([0, 1], 5), scene([0], 5), scene([0], 5)]
+  play = with_narration(Play("Lear", :tragedy, [role("King", 1), role("Maid", 1)], scenes), [0, 2])
+  expect shortest_cuts(play, 1) == [0, 1]
+  expect shortest_cuts(with_cuts(play, [3]), 1) is none
 }
 
 // The same scenes, with everyone else written out of them.
