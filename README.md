@@ -3,7 +3,8 @@
 A game for the terminal. Six actors set off on a ten-night tour with plays that have ten
 roles each, and the company keeps shrinking. You pick the towns, hire and fire, and choose what to
 stage. The game finds a casting in which actors double up with time to change. When there isn't
-one you cut scenes, and hope that the critic didn't need them to follow the plot.
+one you cut scenes, and hope that the critic didn't need them to follow the plot. Or you have
+them narrated.
 
     stet build
     tmp/main             # a new summer
@@ -18,6 +19,12 @@ summer 12 might go like this:
     hint a         ask which cuts would do (the hint ignores the plot)
     cut a 5        cut scene 5
     perform a      raise the curtain, and read the review
+
+`narrate a 5` would have scene 5 told instead, even if it was cut. A narrated scene takes 3 minutes,
+and only the Narrator is on stage, which is one more role to cast. It still tells its part of the
+plot, so a company of three can reach an ending, and it still needs the scenes that set it up. But
+it loses its appeal, and costs 3 more points in the review. At least one scene has to be acted, and
+two narrated scenes can't follow each other. `restore a 5` has the scene acted again.
 
 A tour is played in one sitting, and nothing is saved.
 

@@ -10,6 +10,7 @@ pub type Command =
   | read(script: Int)
   | cast(script: Int)
   | cut(script: Int, scenes: List<Int>)
+  | narrate(script: Int, scenes: List<Int>)
   | restore(script: Int, scenes: List<Int>)  // With no scenes, it restores them all.
   | hint(script: Int)
   | perform(script: Int)
@@ -29,7 +30,8 @@ pub table Verb | example: Str  | meaning: Str {
   read         | "read a"      | "see a play's scenes, and which rely on which"
   cast         | "cast a"      | "see who would play whom, or why it can't be done"
   cut          | "cut a 3 7"   | "cut scenes, until you restore them"
-  restore      | "restore a 3" | "put scenes back, or all of them if you name none"
+  narrate      | "narrate a 3" | "have the Narrator tell scenes, even ones that were cut"
+  restore      | "restore a 3" | "have scenes acted again, or all of them if you name none"
   hint         | "hint a"      | "ask the stage manager which scenes to cut"
   perform      | "perform a"   | "raise the curtain"
   skip         | "skip"        | "leave the theater dark tonight (wages are still due)"
@@ -60,6 +62,7 @@ fn with_operands(verb: Verb, operands: [Str]) -> Command? {
     (:read, [play]) => :read(try script(play))
     (:cast, [play]) => :cast(try script(play))
     (:cut, [play, _, ..]) => :cut(try script(play), try positions(operands[1..]))
+    (:narrate, [play, _, ..]) => :narrate(try script(play), try positions(operands[1..]))
     (:restore, [play, ..]) => :restore(try script(play), try positions(operands[1..]))
     (:hint, [play]) => :hint(try script(play))
     (:perform, [play]) => :perform(try script(play))
@@ -81,6 +84,7 @@ pub fn parse(line: Str) -> Command? {
 expect parse("  GO 2 ") == :go(1) and parse(" ") is none
 expect parse("cut B 3, 7") == :cut(1, [2, 6]) and parse("restore a") == :restore(0, [])
 expect parse("cut a") fails :usage(:cut)
+expect parse("Narrate b 3, 7") == :narrate(1, [2, 6])
 expect parse("dance") fails :unknown
 expect parse("go 99999999999999999999") fails :usage(:go)
 expect parse("go -9223372036854775808") fails :usage(:go)

@@ -13,10 +13,11 @@ fn revise(edit tour: Tour, script: Int, scenes: [Int], staging: Staging) -> Text
   playbill.summary(tour.script(script).play, tour.company.size)
 }
 
-// Only `cut` and `restore` change what's cut, and only in the scenes that they name.
+// Only `cut`, `narrate` and `restore` change how a scene is staged, and only if they name it.
 spec fn cuts_as_told(command: Command, before: [Script], after: [Script]) -> Bool {
   match command {
     :cut(script, scenes) => revises(before, after, script, scenes, :cut)
+    :narrate(script, scenes) => revises(before, after, script, scenes, :narrated)
     :restore(script, []) => 0 <= script < before.size
       and revises(before, after, script, range_list(0, before[script].play.scenes.size), :acted)
     :restore(script, scenes) => revises(before, after, script, scenes, :acted)
@@ -33,6 +34,7 @@ fn obey(edit tour: Tour, command: Command) -> Text {
       | :hire
       | :fire(_)
       | :cut(_, _)
+      | :narrate(_, _)
       | :restore(_, _)
       | :perform(_)
       | :skip) {
@@ -61,6 +63,7 @@ fn obey(edit tour: Tour, command: Command) -> Text {
     :cast(script) => playbill.cast_list(tour.script(script).play, tour.actors())
     :hint(script) => playbill.hint(tour.script(script).play, script, tour.company.size)
     :cut(script, scenes) => revise(edit tour, script, scenes, :cut)
+    :narrate(script, scenes) => revise(edit tour, script, scenes, :narrated)
     :restore(script, []) => {
       every_scene = List.filled_by(tour.script(script).play.scenes.size, at => at)
       revise(edit tour, script, every_scene, :acted)

@@ -100,6 +100,25 @@ test "cuts outlast the night, so the next critic finds the same hole" {
   expect say(edit tour, "perform a").count("Plot hole") == 1
 }
 
+test "narrating is free, and lasts until the scene is restored" {
+  var tour = Tour(plain_season(3, 1))
+  expect say(edit tour, "narrate b 1").contains("has 3 of its 3 scenes (1 narrated), and runs 25")
+  expect tour.cash == 120
+  for _ in 0..2 {
+    _ = say(edit tour, "go 1")
+    expect say(edit tour, "perform b").contains("Scene 1 was only narrated.")
+  }
+
+  _ = say(edit tour, each("restore b", "restore b 1"))
+  expect tour.trunk.all(script => script.play == samples.haunting())
+}
+
+test "the help explains narrating" {
+  var tour = Tour(plain_season(2, 10))
+  help = say(edit tour, "help")
+  expect help.contains("  narrate a 3  have the Narrator") and help.contains("takes 3 minutes")
+}
+
 test "a line that's refused says why, and changes nothing" {
   (line, reply) = each(
     ("dance", "That isn't a command. Type help to see them."),
@@ -107,6 +126,11 @@ test "a line that's refused says why, and changes nothing" {
     ("cut a 1 4", "The play has no such scene, so nothing was changed."),
     ("restore a 0", "The play has no such scene, so nothing was changed."),
     ("cut a 1 2 3", "At least one scene has to stay in, so nothing was changed."),
+    ("narrate a", "Type it like this: narrate a 3"),
+    ("narrate a 1 4", "The play has no such scene, so nothing was changed."),
+    ("narrate d 1", "The plays in the trunk are A to C."),
+    ("narrate a 1 2 3", "At least one scene has to be acted, so nothing was changed."),
+    ("narrate a 2 3", "Two narrated scenes can't follow each other, so nothing was changed."),
     ("read d", "The plays in the trunk are A to C."),
     ("go 2", "That costs $500, and you have $120."),
     ("go 3", "No such town is on offer. Type look to see the choice."),

@@ -4,7 +4,7 @@
 // The stage is dark for this long between one scene and the next.
 pub const blackout_minutes = 2
 
-const narration_minutes = 3
+pub const narration_minutes = 3
 
 // The search for a casting takes time in proportion to 3 to the power of the number of roles. This
 // is twelve and the Narrator.

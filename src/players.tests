@@ -5,7 +5,7 @@ import ./commands
 import ./game
 import ./play { Play }
 import ./prose { letter }
-import ./samples { reports_the_holes, with_bits_cut }
+import ./samples { is_allowed, reports_the_holes, with_bits_cut }
 import ./screens
 import ./season
 import ./tour { Tour }
@@ -144,6 +144,7 @@ test "whatever is typed, the books balance and the player is never stuck" (
     }
 
     expect tour.cash == expected
+    expect tour.trunk.all(script => is_allowed(script.play))
 
     // A player who is still on tour always has somebody to act, and somewhere to go.
     if tour.phase is not :over(_) { expect not tour.company.is_empty() }

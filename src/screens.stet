@@ -3,7 +3,7 @@ import unicode
 import ./casting
 import ./commands { Verb }
 import ./newspaper
-import ./play { blackout_minutes }
+import ./play { blackout_minutes, narration_minutes }
 import ./playbill
 import ./prose { capitalized, letter, money, paragraph }
 import ./season { Recruit, Town }
@@ -31,6 +31,10 @@ pub fn help() -> Text {
       + "can remove a role, but it can also take away somebody's time to change.",
     "Critics like a whole script, an ending, and actors who suit their roles. If you cut a scene that a remaining "
       + "one needs, they'll find the plot hole. Holes bring refunds too, as does a show of under an hour.",
+    "A narrated scene takes {narration_minutes} minutes, and only the Narrator is on stage: one more role for "
+      + "somebody to play. It still tells its part of the plot, even the ending, and still needs the scenes "
+      + "that set it up. But it loses its appeal, and every critic marks it down. At least one scene has to be "
+      + "acted, and two narrated scenes can't follow each other.",
     "Crowds come for fame and for a genre that they like, and less for a play that you've shown before. "
       + "Four stars or five add to your fame, and fill the hat. Whoever has played the most roles is the "
       + "next to leave. Your score is your cash, plus {score_per_fame} for each point of fame.",
