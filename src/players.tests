@@ -1,4 +1,5 @@
-// Whole tours, played through the game's own commands by a careful player and a careless one.
+// Whole tours, played through the game's own commands by players of several kinds.
+import random
 import ./advice
 import ./casting
 import ./commands
@@ -92,6 +93,40 @@ test "following the stage manager ends in plot holes and a poor name" {
   tour = play_summer(each(0..10), careless_night)
   expect tour.diary.any(night => night.show is some(show) and not show.review.holes.is_empty())
   expect tour.score() < 1500
+}
+
+// Narrates and cuts at random, and then types whatever the hint says until the play can be cast.
+fn reckless_night(edit tour: Tour, edit rng: random.Rng) {
+  road = tour.roads().find_min_by(town => town.fuel) else panic("no road")
+  _ = say(edit tour, "go {road + 1}")
+  script = rng.below(tour.trunk.size)
+  for _ in 0..8 {
+    verb = prose.pick(edit rng, ["narrate", "narrate", "cut", "restore"])
+    _ = say(edit tour, "{verb} {letter(script)} {rng.between(1, 11)}")
+  }
+
+  for _ in 0..2 {
+    hint = say(edit tour, "hint {letter(script)}")
+    if hint.starts_with("It can be cast") { break }
+    start = hint.find_bytes("restore ") else hint.find_bytes("cut ") else panic("no advice")
+    expect not say(edit tour, hint[start..]).contains("nothing was changed")
+  }
+
+  version = copy tour.trunk[script].play
+  for verb in ["read", "cast"] { _ = say(edit tour, "{verb} {letter(script)}") }
+  paper = say(edit tour, "perform {letter(script)}")
+  expect is_allowed(version) and reports_the_holes(paper, version)
+}
+
+test "however I narrate, the hint is never refused, and leads to a show that keeps the rules" {
+  var narrated = 0
+  for seed in 0..20 {
+    var rng = random.new(seed)
+    tour = play_summer(seed, (edit touring) => reckless_night(edit touring, edit rng))
+    narrated += tour.diary.sum(night => night.show?.review.narrated.size else 0)
+  }
+
+  expect narrated >= 50
 }
 
 type Small = u8 where it <= 13

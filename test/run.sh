@@ -16,6 +16,15 @@ expect_text "That isn't a command"
 expect_text 'The hall seats'
 expect_text 'You hand in the keys'
 
+# A scene may be named any number of times.
+{
+  printf 'narrate a'
+  yes ' 5' | head -n 1000000 | tr -d '\n'
+  printf '\ngo 1\nperform a\n'
+} | "$PROGRAM" --seed 12 > out
+expect_text '(1 narrated)'
+expect_text 'was only narrated'
+
 # Plays whole summers through a pipe, cutting whatever the stage manager says to.
 for seed in 1 2 3; do
   : > moves
