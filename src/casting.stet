@@ -30,10 +30,11 @@ fn rivals_of(play: Play) -> List<Roles> {
   claim are_rivals(play, result)
 
   var rivals: List<Roles> = List.filled(play.roles.size, 0)
-  for from in 0..play.roles.size {
+  roles = remaining_roles(play)
+  for from in roles {
     invariant are_rivals(play, rivals)
 
-    for to in 0..play.roles.size {
+    for to in roles {
       if from != to and find_clash(play, from, to) is not none {
         proof adding_a_role(rivals[from], to)
         proof adding_a_role(rivals[to], from)
