@@ -121,15 +121,45 @@ pub fn Play.narrated_scenes(self) -> List<Size> {
   @kept_scenes().filter(at => @scenes[at].staging is :narrated)
 }
 
+pub spec fn has_an_acted_scene(play: Play) -> Bool {
+  any scene in play.scenes { scene.staging is :acted }
+}
+
+// There's an acted scene between any two narrated ones.
+pub spec fn keeps_narration_apart(scenes: [Scene]) -> Bool {
+  every later in 0..scenes.size {
+    every earlier in 0..later {
+      if scenes[earlier].staging is :narrated and scenes[later].staging is :narrated {
+        any between in earlier..later { scenes[between].staging is :acted }
+      }
+    }
+  }
+}
+
+pub spec fn is_fit_to_show(play: Play) -> Bool {
+  has_an_acted_scene(play) and keeps_narration_apart(play.scenes)
+}
+
 // Why a play can't be left as it's staged, whoever is there to act it.
 pub type Flaw = nothing_left | nothing_acted | narrated_in_a_row
 
 pub fn Play.flaw(self) -> Flaw? {
+  claim (result is none) == is_fit_to_show(self)
+  claim (result == :nothing_left) == every scene in @scenes { scene.staging is :cut }
+  claim (result == :narrated_in_a_row)
+    == (has_an_acted_scene(self) and not keeps_narration_apart(@scenes))
+
   if @scenes.all(scene => scene.staging is :cut) { return :nothing_left }
   if not @scenes.any(scene => scene.staging is :acted) { return :nothing_acted }
 
   var follows_narration = false
-  for scene in @scenes {
+  for at, scene in @scenes {
+    invariant keeps_narration_apart(@scenes[..at])
+    invariant follows_narration == any earlier in 0..at {
+      @scenes[earlier].staging is :narrated
+        and every between in earlier..at { @scenes[between].staging is not :acted }
+    }
+
     if scene.staging is :cut { continue }
     if scene.staging is :narrated and follows_narration { return :narrated_in_a_row }
     follows_narration = scene.staging is :narrated

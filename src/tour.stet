@@ -1,6 +1,6 @@
 // The state of a tour, and the moves that the player can make.
 import ./casting
-import ./play { Flaw, Play, Staging, is_revision }
+import ./play { Flaw, Play, Staging, is_fit_to_show, is_revision }
 import ./production { Actor, Production, cannot_be_cast }
 import ./review { Review, Takings }
 import ./season { Member, Season, Town }
@@ -60,8 +60,10 @@ pub type Tour {
   pub readonly diary: List<Night> = [],
 }
   claim @cash >= 0
+  claim every script in @trunk { is_fit_to_show(script.play) }
+  claim every play in @season.plays { is_fit_to_show(play) }
 
-// Each play is still in its place, and cut as it was. New ones may have arrived.
+// Each play is still in its place, and staged as it was. New ones may have arrived.
 pub spec fn keeps_the_cuts(before: [Script], after: [Script]) -> Bool {
   before.size <= after.size and every at, script in before { after[at].play == script.play }
 }
@@ -83,6 +85,8 @@ pub spec fn revises(
 }
 
 pub fn Tour.new(take season: Season) -> Tour {
+  require season.plays.all(play => play.flaw() is none)
+
   trunk = season.plays.first_items(starting_scripts).map(play => Script { play })
   Tour { company: season.company, trunk, season }
 }
@@ -186,6 +190,14 @@ pub fn Tour.set_staging(edit self, script: Int, scenes: [Int], staging: Staging)
   claim if fails { identical(self, old self) }
   claim if succeeds { revises(old @trunk, @trunk, script, scenes, staging) }
 
+  // While the tour lasts, real scenes are only refused if the play would no longer be fit to show.
+  claim if fails and @phase is not :over(_) and 0 <= script < @trunk.size {
+    spec before = @trunk[script].play
+    scenes.any(scene => not 0 <= scene < before.scenes.size) or every after: Play {
+      if is_revision(before, after, scenes, staging) { not is_fit_to_show(after) }
+    }
+  }
+
   // It's free.
   claim identical(self, Tour { ..old self, trunk: @trunk })
 
@@ -214,7 +226,7 @@ pub fn Tour.perform(edit self, script: Int) -> Night {
     fails Refusal.cannot_cast(_)
   }
 
-  // What's staged is the play as it's cut now, by the people who are on the bus now. Being a
+  // What's staged is the play as it stands now, by the people who are on the bus now. Being a
   // Production, it keeps the rules of casting.
   claim if succeeds {
     result.show is some(show)
@@ -222,6 +234,9 @@ pub fn Tour.perform(edit self, script: Int) -> Night {
       and show.production.play == (old @trunk)[script].play
       and show.production.actors == (old @company).map(member => member.actor)
   }
+
+  // It has an acted scene, and never two narrated scenes in a row.
+  claim if succeeds and result.show is some(show) { is_fit_to_show(show.production.play) }
 
   // The review complains of that play's holes, and of no others.
   claim if succeeds and result.show is some(show) {
