@@ -66,6 +66,7 @@ pub type Play {
 }
   claim 1 <= @roles.size <= max_roles and @scenes.size > 0
   claim every scene in @scenes { scene.roles.all(role => role < @roles.size - 1) }
+  claim @roles[@roles.size - 1] == narrator_role
   claim every at, scene in @scenes { scene.needs.all(need => need < at) }
 
 // Adds the Narrator to these roles.
@@ -118,6 +119,9 @@ pub fn Play.kept_scenes(self) -> List<Size> {
 }
 
 pub fn Play.narrated_scenes(self) -> List<Size> {
+  claim result.size == @scenes.count(scene => scene.staging is :narrated)
+  claim every at, scene in @scenes { result.has(at) == (scene.staging is :narrated) }
+
   @kept_scenes().filter(at => @scenes[at].staging is :narrated)
 }
 
@@ -243,4 +247,29 @@ pub fn Play.holes(self) -> List<Hole> {
   }
 
   holes
+}
+
+// Narrating leaves just the holes that acting the same scenes would.
+pub proof fn narration_is_as_clear_as_acting(before: Play, told: Play, acted: Play, scenes: [Int]) {
+  require is_revision(before, told, scenes, :narrated), is_revision(before, acted, scenes, :acted)
+  claim every scene in 0..before.scenes.size {
+    every missing in 0..scene {
+      is_hole(told, scene, missing) == is_hole(acted, scene, missing)
+    }
+  }
+
+  // A hole is only new if it's in a scene that has been brought back from being cut.
+  claim every hole in told.holes() {
+    is_hole(before, hole.scene, hole.missing)
+      or (scenes.has(hole.scene) and before.scenes[hole.scene].staging is :cut)
+  }
+
+  // A narrated scene has a hole for each of its setups that's cut.
+  claim every at, scene in told.scenes {
+    every need in scene.needs {
+      if scene.staging is :narrated and told.scenes[need].staging is :cut {
+        told.holes().has(Hole { scene: at, missing: need })
+      }
+    }
+  }
 }

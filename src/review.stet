@@ -68,6 +68,10 @@ pub spec fn lists_the_holes(review: Review, play: Play) -> Bool {
     }
 }
 
+pub spec fn counts_the_narration(review: Review, play: Play) -> Bool {
+  review.narrated.size == play.scenes.count(scene => scene.staging is :narrated)
+}
+
 // The marking scheme in NOTES.md. It has its own numbers, so that a slip in the code's is noticed.
 pub spec fn stars_due(review: Review, critic: Critic) -> Int {
   per_hole = match critic {
@@ -88,6 +92,7 @@ pub spec fn stars_due(review: Review, critic: Critic) -> Int {
 // Somebody has to be on stage in at least one scene.
 pub fn review(show: Production, critic: Critic) -> Review {
   claim lists_the_holes(result, show.play)
+  claim counts_the_narration(result, show.play)
   claim result.stars == stars_due(result, critic)
 
   holes = show.play.holes()

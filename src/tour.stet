@@ -238,9 +238,10 @@ pub fn Tour.perform(edit self, script: Int) -> Night {
   // It has an acted scene, and never two narrated scenes in a row.
   claim if succeeds and result.show is some(show) { is_fit_to_show(show.production.play) }
 
-  // The review complains of that play's holes, and of no others.
+  // The review complains of that play's holes, and of no others, and counts what was narrated.
   claim if succeeds and result.show is some(show) {
     review.lists_the_holes(show.review, show.production.play)
+      and review.counts_the_narration(show.review, show.production.play)
   }
 
   // It's this town's critic who judges, and the takings follow from that review.
