@@ -31,26 +31,32 @@ A tour is played in one sitting, and nothing is saved.
 ## How far you can trust it
 
 **Checked before every show, by a check that is proved exact.** No actor plays two people in one
-scene or changes faster than a costume allows, and every remaining role has an actor. It's proved
-that no play is performed without passing this check, as it's cut that night and with the actors
-who are on the bus. That the search's casting always passes is only tested, and the game would stop
-with an error if one didn't.
+scene or changes faster than a costume allows, and every remaining role has an actor. That goes for
+the Narrator too, and a narrated scene gives the others 3 minutes to change. It's proved that no
+play is performed without passing this check, as it's cut and narrated that night and with the
+actors who are on the bus. That the search's casting always passes is only tested, and the game
+would stop with an error if one didn't.
 
 **Proved.** These are about the game's state. Reading what you type, making the move that it names
 and printing the answer are only tested, and no proof rules out stopping with an error.
 - In a town, a play from the trunk is refused only if your actors have no way to cast it. The number
   of actors that a play "needs" is never too high. That it's enough is only tested.
-- Nobody is given a role whose scenes have all been cut.
+- Nobody is given a role that's in no acted scene, apart from the Narrator when a scene is narrated.
+- Every show has an acted scene, and never two narrated scenes in a row. That the summer's plays
+  start out that way is checked when the tour begins. During the tour, cutting or narrating a play's
+  scenes is refused only if it would break that rule.
 - The bus arrives in the town that you chose, and the actor you hire is the one who was on offer.
 - A review's list of plot holes has every case of a remaining scene that needs an earlier, cut one,
   and nothing else. Printing that list in the newspaper, and that no hole is in it twice, are only
   tested.
-- Only `cut` and `restore` change the cuts of a play in the trunk, and only in the scenes that they
-  name (all of that play's, for a `restore` that names none). That new plays arrive uncut is only
-  tested.
-- The stars follow from the marks for the script and the acting, the ending, the number of holes and
-  the town's own critic, as NOTES.md says. Working out those marks, the running time and whether
-  there's an ending is only tested.
+- Narrating scenes leaves just the holes that acting them would. So it makes none in another scene,
+  and a narrated scene has one for each of its setups that's cut.
+- Only `cut`, `narrate` and `restore` change what's acted, narrated or cut in a play in the trunk,
+  and only in the scenes that they name (all of that play's, for a `restore` that names none). That
+  new plays arrive with every scene acted is only tested.
+- The stars follow from the marks for the script and the acting, the ending, the numbers of holes
+  and of narrated scenes, and the town's own critic, as NOTES.md says. Working out those marks, the
+  running time and whether there's an ending is only tested.
 - The crowd, the ticket sales, the refunds for each hole and the hat are as NOTES.md says. Each show
   counts against its own play's next crowd. A crowd never exceeds the seats, and refunds never
   exceed sales.
@@ -60,8 +66,9 @@ and printing the answer are only tested, and no proof rules out stopping with an
 
 **Only tested.**
 - That the casting is the best one, against trying every casting of small plays.
-- That the hint loses the least running time, and gives up only when no further cuts would do,
-  against trying every set of cuts. Also the reasons that are given when a play can't be cast.
+- That the hint is never refused, loses the least running time, and gives up only when no further
+  cuts would do, against trying every set of cuts. Also the reasons that are given when a play can't
+  be cast.
 - The newspaper, which is read back for every way to cut four generated plays, and on each night of
   the scripted tours. Also the other screens, and the reading of commands.
 - That generated plays and summers are well formed, and nobody comes on after dying; notices, new

@@ -158,6 +158,7 @@ pub fn Play.flaw(self) -> Flaw? {
 
   var follows_narration = false
   for at, scene in @scenes {
+    // The scenes so far keep the rule, and the flag says if the last to remain was narrated.
     invariant keeps_narration_apart(@scenes[..at])
     invariant follows_narration == any earlier in 0..at {
       @scenes[earlier].staging is :narrated
