@@ -1,7 +1,12 @@
 # Notes
 
 ## Open questions about the spec
-None.
+1. What should happen when no casting has every given role with its actor, as when Otto is given two
+   people who meet? The ticket says that `cast` and `perform` put those actors in those roles, but
+   rules 1, 2 and 5 outrank it. So the show goes on with as many of them as will fit, and says which
+   didn't. Keeping the curtain down instead would need an exception to rule 5.
+2. What should happen to a given role when its actor leaves the bus? It's open again, without a
+   word, since rules 3 and 5 allow neither an absent actor nor a refusal.
 
 ## Rules that must always hold
 1. No actor plays two people in the same scene.
@@ -15,6 +20,8 @@ None.
    if I follow the hint.
 8. Narrating a scene never makes a plot hole in a later one, and never hides a hole of its own.
 9. Whoever plays the Narrator is on the bus, and has the full time for every change of costume.
+10. Giving a role never changes another play, or which scenes are acted, narrated or cut.
+11. The casting that `cast` shows is the one that `perform` would use.
 
 ## Other rules that a player would notice
 - One actor plays a role all night. Anyone may play any role, and the first costume takes no time.
@@ -23,8 +30,19 @@ None.
   narrated in between, and a two-minute blackout between each scene and the next. So cutting or
   narrating a scene can make a change too tight.
 - The casting is the one with the most skill on stage, minute for minute, less a cost for each pair
-  of roles that one actor has. The player can't overrule it, even where more doubling would earn
-  another star.
+  of roles that one actor has, even where more doubling would earn another star. But the roles that
+  the player has given come first: it's the best of the castings that have the most of those with
+  their actors.
+- Any of a play's roles can be given to anyone on the bus, even if it needs no actor just now or
+  clashes with another of theirs. It's free, and lasts through nights and `restore`, until the role
+  is given again, the play's roles are taken back or the actor leaves.
+- `give` is refused for a wrong play, then for a name that isn't on the bus, and then for an unknown
+  role. A role is typed in full, in capitals or not, and the reply names it as the paper does.
+- In the `cast` chart, a `*` marks each role that's played by the actor it was given to. If one goes
+  to somebody else, `cast` says so under the chart, and `perform` before the paper. It stays given,
+  and goes back to its actor when it fits.
+- Giving roles never decides whether a play can be cast. So the actors that a play "needs", the
+  hint and the reasons that it can't be cast take no account of them.
 - A scene is acted, narrated or cut, and stays so from night to night. `restore`, `narrate` and
   `cut` are free, and each applies to a scene whichever of the three it was.
 - `narrate` and `cut` are refused whole. After a wrong play or scene, the reason given is the first
