@@ -3,7 +3,7 @@ part proofs/casting
 
 import ./play { Play }
 import ./production {
-  Actor, Production, cannot_be_cast, clashes, find_clash, is_casting, is_on_stage,
+  Actor, Production, cannot_be_cast, clashes, find_clash, is_casting, is_on_stage, max_skill,
 }
 
 // A set of roles, with a bit for each position in the play.
@@ -12,6 +12,18 @@ type Roles = Int
 // What a pair of roles for one actor costs a casting, in minutes on stage times skill. Without it
 // the best actor would be given every role that fits, while the others sat on the bus.
 const doubling_cost = 25
+
+// The roles that the player has given out, each with its actor's name. A name that's no longer on
+// the bus matches nobody, which leaves the role open.
+pub type Gifts = Map<Size, Text>
+
+// What a casting gains for each role that goes to the actor it was given to. It's more than skill
+// and doubling can put between two castings, so a gift only gives way to the rules or to other
+// gifts.
+fn gift_bonus(play: Play, roles: [Size]) -> Int {
+  most_skill = max_skill * roles.sum(role => play.minutes_on_stage(role))
+  most_skill + doubling_cost * roles.size * roles.size
+}
 
 fn only(role: Int) -> Roles { 1 << role }
 
@@ -122,7 +134,7 @@ pub fn fewest_actors(play: Play) -> Size {
 
 // Returns how well the actor would do with each set of these roles, or none for a set that one
 // actor can't play. A set's bits are positions in `roles`.
-fn merits(play: Play, roles: [Size], rivals: [Roles], actor: Actor) -> List<Int?> {
+fn merits(play: Play, roles: [Size], rivals: [Roles], actor: Actor, gifts: Gifts) -> List<Int?> {
   proved require are_known(roles, rivals)
   claim rates_what_fits(roles, rivals, result)
 
@@ -135,7 +147,8 @@ fn merits(play: Play, roles: [Size], rivals: [Roles], actor: Actor) -> List<Int?
 
     invariant every set, members in in_play { members == members_of(roles[..at], set) }
 
-    worth = play.minutes_on_stage(role) * actor.skill(play.roles[role].style)
+    bonus = if gifts.get(role) == actor.name { gift_bonus(play, roles) } else { 0 }
+    worth = bonus + play.minutes_on_stage(role) * actor.skill(play.roles[role].style)
     for set in 0..merit.size {
       invariant merit.size == (1 << at) + set and in_play.size == merit.size
       invariant every done, rating in merit {
@@ -174,8 +187,9 @@ fn add_actor(covers: [Cover?], merit_of: [Int?]) -> List<Cover?> {
   next
 }
 
-// Returns the casting that best suits the actors' skills, or none if the play can't be cast.
-pub fn cast(play: Play, actors: [Actor]) -> Production? {
+// Of the castings that keep the most gifts, returns the one that best suits the actors' skills, or
+// none if the play can't be cast at all.
+pub fn cast(play: Play, actors: [Actor], gifts: Gifts = Map()) -> Production? {
   claim if result is some(made) { made.play == play and made.actors == actors }
   claim if result is none { cannot_be_cast(play, actors.size) }
 
@@ -196,7 +210,7 @@ pub fn cast(play: Play, actors: [Actor]) -> Production? {
   for at, actor in actors {
     invariant covers.size == at + 1 and misses_nothing(roles, rivals, actors.size, at, covers[at])
 
-    merit_of = merits(play, roles, rivals, actor)
+    merit_of = merits(play, roles, rivals, actor, gifts)
     covers.push(add_actor(covers[at], merit_of))
     proof one_more_actor(roles, rivals, actors.size, at, covers[at], merit_of, covers[at + 1])
   }

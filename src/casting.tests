@@ -26,6 +26,30 @@ test "nobody doubles while an equally good actor is idle" {
   expect cast(haunting(), average_actors(3)) is some(made) and made.actor_of[0] != made.actor_of[2]
 }
 
+test "a role goes to the actor it was given to, however much skill that costs" {
+  scenes = List.filled(40, scene([0], 60))
+  play = Play("Marathon", :tragedy, [role("King", 1)], scenes)
+  actors = [Actor { name: "Ada", comic: 1, serious: 5 }, Actor { name: "Bo", comic: 5, serious: 1 }]
+  expect cast(play, actors, Map.of_pairs([(0, "Bo")]))?.actor_of == [1, none]
+}
+
+test "and however much doubling" {
+  play = Play(
+    "Twelve",
+    :comedy,
+    List.filled(12, role("Guest", 1)),
+    List.filled_by(12, at => scene([at], 1)),
+  )
+  gifts: Gifts = Map.of(List.filled_by(12, at => Size(at)), at => (at, "Actor 2"))
+  expect cast(play, average_actors(6), gifts)?.actor_of.count(actor => actor == 1) == 12
+}
+
+test "a gift gives way if it leaves the other roles with no casting" {
+  // Two actors can only do it if the Ghost is also the Knight.
+  gifts: Gifts = Map.of_pairs([(0, "Actor 1"), (1, "Actor 2"), (2, "Actor 2")])
+  expect cast(haunting(), average_actors(2), gifts)?.actor_of == [0, 1, 0, none]
+}
+
 // A model that runs the show by the clock, and remembers what each actor last wore and until when.
 fn survives_the_night(play: Play, actor_of: [Int]) -> Bool {
   var clock = 0, last_worn = Map<Int, (Size, Int)>()
@@ -62,17 +86,36 @@ fn model_merit(play: Play, actors: [Actor], actor_of: [Int]) -> Int {
   merit
 }
 
+// The given roles that are on stage with their actors count first, and then the merit.
+fn model_rank(play: Play, actors: [Actor], gifts: Gifts, actor_of: [Int]) -> (Int, Int) {
+  kept = gifts.count((role, name) => {
+    as_played(play).any(scene => scene.roles.has(role)) and actors[actor_of[role]].name == name
+  })
+
+  (kept, model_merit(play, actors, actor_of))
+}
+
 // Tries every way to give out the first `role_count` roles.
-fn check_against_every_casting(play: Play, role_count: Size, edit rng: random.Rng) {
+fn check_against_every_casting(
+  play: Play,
+  role_count: Size,
+  edit rng: random.Rng,
+  gifts: Gifts = Map(),
+) {
   var actors = List<Actor>()
   for count in 1..=4 {
-    actors.push(Actor { name: "Actor", comic: rng.between(1, 5), serious: rng.between(1, 5) })
+    actors.push(Actor {
+      name: "Actor {count}",
+      comic: rng.between(1, 5),
+      serious: rng.between(1, 5),
+    })
+
     castings = List.filled_by(count.pow(role_count), n => {
       List.filled_by(role_count, at => n / count.pow(at) % count)
     })
 
     working = castings.filter(casting => survives_the_night(play, casting))
-    found = cast(play, actors)
+    found = cast(play, actors, gifts)
     expect (found is none) == working.is_empty()
     expect can_cast(play, count) != working.is_empty()
     expect (fewest_actors(play) > count) == working.is_empty()
@@ -82,8 +125,8 @@ fn check_against_every_casting(play: Play, role_count: Size, edit rng: random.Rn
     // The model ignores cut roles.
     chosen = made.actor_of[..role_count].map(actor => Int(actor else 0))
     expect working.has(chosen)
-    best = working.map(casting => model_merit(play, actors, casting)).max()
-    expect best == model_merit(play, actors, chosen)
+    best = working.map(casting => model_rank(play, actors, gifts, casting)).max()
+    expect best == model_rank(play, actors, gifts, chosen)
   }
 }
 
@@ -102,6 +145,16 @@ test "it also agrees when the Narrator is a sixth role" {
     var rng = random.new(seed)
     play = partly_narrated(small_play(edit rng), edit rng)
     check_against_every_casting(play, 6, edit rng)
+  }
+}
+
+test "and when roles are given, even ones that clash, are cut or have lost their actor" {
+  set_time_limit(120s)
+  for seed in 0..150 {
+    var rng = random.new(seed), gifts: Gifts = Map()
+    play = partly_narrated(small_play(edit rng), edit rng)
+    for _ in 0..rng.between(1, 8) { gifts[rng.below(6)] = "Actor {rng.between(1, 4)}" }
+    check_against_every_casting(play, 6, edit rng, gifts)
   }
 }
 

@@ -2,7 +2,9 @@
 // and only from a casting that keeps all of them.
 import ./play { Play, Style }
 
-pub type Skill = Int where 1 <= it <= 5
+pub const max_skill = 5
+
+pub type Skill = Int where 1 <= it <= max_skill
 
 pub data Actor { name: Text, comic: Skill, serious: Skill }
 
