@@ -201,6 +201,7 @@ pub fn refusal(tour: Tour, why: Refusal) -> Text {
     :no_such_road => "No such town is on offer. Type look to see the choice."
     :no_such_play => "The plays in the trunk are A to {letter(tour.trunk.size - 1)}."
     :no_such_scene => "The play has no such scene, so nothing was changed."
+    :no_such_role => "The play has no such role, so nothing was changed."
     :flawed(:nothing_left) => "At least one scene has to stay in, so nothing was changed."
     :flawed(:nothing_acted) => "At least one scene has to be acted, so nothing was changed."
     :flawed(:narrated_in_a_row) =>

@@ -1,5 +1,5 @@
 // The state of a tour, and the moves that the player can make.
-import ./casting
+import ./casting { Gifts }
 import ./play { Flaw, Play, Staging, is_fit_to_show, is_revision }
 import ./production { Actor, Production, cannot_be_cast }
 import ./review { Review, Takings }
@@ -33,6 +33,7 @@ pub type Refusal =
   | no_such_road
   | no_such_play
   | no_such_scene
+  | no_such_role
   | flawed(Flaw)
   | nobody_to_hire
   | no_such_actor
@@ -40,7 +41,7 @@ pub type Refusal =
   | cannot_cast(script: Size)
   | cannot_afford(price: Size)
 
-pub data Script { play: Play, showings: Size = 0 }
+pub data Script { play: Play, showings: Size = 0, gifts: Gifts = Map() }
 
 pub data Show { production: Production, audience: Size, review: Review, takings: Takings }
 
@@ -104,6 +105,11 @@ pub fn Tour.roads(self) -> [Town] {
 
 pub fn Tour.script(self, at: Int) -> read Script { @trunk.get(at) else fail Refusal.no_such_play }
 
+// The one casting that `cast` shows and `perform` uses, or none if the play can't be cast.
+pub fn Tour.casting_of(self, script: Script) -> Production? {
+  casting.cast(script.play, @actors(), script.gifts)
+}
+
 // The rule in NOTES.md. It has its own numbers, so that a slip in the code's is noticed.
 spec fn crowd_due(fame: Int, town: Town, script: Script) -> Int {
   liking = if script.play.genre == town.taste { 20 } else { 0 }
@@ -129,6 +135,11 @@ fn Tour.town(self) -> Town {
 
 fn Tour.refuse_if_over(self) {
   if @phase is :over(_) { fail Refusal.tour_is_over }
+}
+
+fn Tour.find_member(self, name: Str) -> Size {
+  found = @company.find_where(member => member.actor.name.equals_no_case_ascii(name))
+  found else fail Refusal.no_such_actor
 }
 
 pub fn Tour.go(edit self, road: Int) {
@@ -179,8 +190,7 @@ pub fn Tour.dismiss(edit self, name: Str) -> Member {
   claim if succeeds { @company.size == (old @company).size - 1 >= 1 }
 
   @refuse_if_over()
-  found = @company.find_where(member => member.actor.name.equals_no_case_ascii(name))
-  at = found else fail Refusal.no_such_actor
+  at = @find_member(name)
   if @company.size == 1 { fail Refusal.last_actor }
   @company.remove(at)
 }
@@ -210,6 +220,23 @@ pub fn Tour.set_staging(edit self, script: Int, scenes: [Int], staging: Staging)
 
   if play.flaw() is some(flaw) { fail Refusal.flawed(flaw) }
   @trunk[script].play = play
+}
+
+// Returns the actor's name and the role's, as the game spells them.
+pub fn Tour.give(edit self, script: Int, actor_name: Str, role_name: Str) -> (Text, Text) {
+  @refuse_if_over()
+  roles = @script(script).play.roles
+  actor = @company[@find_member(actor_name)].actor
+  found = roles.find_where(role => role.name.equals_no_case_ascii(role_name))
+  at = found else fail Refusal.no_such_role
+  @trunk[script].gifts[at] = actor.name
+  (actor.name, roles[at].name)
+}
+
+pub fn Tour.take_back_roles(edit self, script: Int) {
+  @refuse_if_over()
+  _ = @script(script)
+  @trunk[script].gifts.clear()
 }
 
 pub fn Tour.perform(edit self, script: Int) -> Night {
@@ -273,7 +300,7 @@ pub fn Tour.perform(edit self, script: Int) -> Night {
 
   town = @town()
   chosen = @script(script)
-  production = casting.cast(chosen.play, @actors()) else fail Refusal.cannot_cast(script)
+  production = @casting_of(chosen) else fail Refusal.cannot_cast(script)
   audience = @audience(town, chosen)
   verdict = review.review(production, town.critic)
   takings = review.takings(audience, verdict)

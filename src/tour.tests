@@ -201,3 +201,59 @@ test "the Narrator counts as a role played" {
   _ = tour.perform(0)
   expect tour.company.sum(member => Int(member.roles_played)) == 4
 }
+
+// Performs a play at the next town, and returns who was the Maid.
+fn maid_tonight(edit tour: Tour, script: Int) -> Text {
+  if tour.phase is :on_the_road { tour.go(0) }
+  show = tour.perform(script).show else panic("the theater was dark")
+  show.production.actors[show.production.actor_of[1] else panic("nobody was the Maid")].name
+}
+
+test "a given role stays with its actor from night to night, in that play alone" {
+  var tour = Tour(plain_season(2, 10))
+  expect tour.give(0, "ACTOR 1", "maid") == ("Actor 1", "Maid") and tour.cash == 120
+  expect maid_tonight(edit tour, 0) == "Actor 1"
+  expect tour.company.map(member => Int(member.roles_played)) == [1, 2]
+  expect maid_tonight(edit tour, 1) == "Actor 2"
+  tour.take_back_roles(1)
+  expect maid_tonight(edit tour, 0) == "Actor 1"
+  tour.take_back_roles(0)
+  expect maid_tonight(edit tour, 0) == "Actor 2"
+}
+
+test "a given role follows its actor when somebody ahead of them leaves the bus" {
+  var tour = Tour(plain_season(4, 10))
+  name = each("Actor 2", "Actor 3", "Actor 4")
+  _ = tour.give(0, name, "Maid")
+  _ = tour.dismiss("Actor 1")
+  expect maid_tonight(edit tour, 0) == name
+}
+
+type Departure = fired | unpaid | worn_out
+
+test "a role is open again once its actor has left, however they go" {
+  var tour = arrived(plain_season(3, 10))
+  _ = tour.give(0, "Actor 1", "Maid")
+  match each(Departure.all) {
+    :fired => _ = tour.dismiss("Actor 1")
+    :unpaid => tour.company[0].wage = 500
+    :worn_out => tour.company[0].is_leaving = true
+  }
+
+  _ = tour.skip()
+  expect tour.company.size == 2 and maid_tonight(edit tour, 0) == "Actor 3"
+}
+
+test "giving is refused for the play, then the actor, and then the role" {
+  var tour = arrived(plain_season(2, 10, nights: 1))
+  before = copy tour
+  expect tour.give(each(-1, 3), "Zed", "Hamlet") fails :no_such_play
+  expect tour.take_back_roles(3) fails :no_such_play
+  expect tour.give(0, "Zed", "Hamlet") fails :no_such_actor
+  expect tour.give(0, "Actor 1", each("Hamlet", "Mai", "")) fails :no_such_role
+  expect tour == before
+
+  _ = tour.skip()
+  expect tour.give(0, "Actor 1", "Maid") fails :tour_is_over
+  expect tour.take_back_roles(0) fails :tour_is_over
+}
