@@ -26,6 +26,14 @@ plot, so a company of three can reach an ending, and it still needs the scenes t
 it loses its appeal, and costs 3 more points in the review. At least one scene has to be acted, and
 two narrated scenes can't follow each other. `restore a 5` has the scene acted again.
 
+Whoever has played the most roles is the next to leave, so you may want a say in the casting.
+`give a Otto Sir Malvo` gives that role in play A to Otto. Type the role in full, as the `cast` chart
+names it, in capitals or not. `cast` and `perform` then choose the best casting around the roles that
+you gave, and the chart marks each with a star, as in `Otto*`. It's free, and lasts from night to
+night and through `restore`, until you give the role to somebody else or the actor leaves. `give a`
+alone takes back all that you gave in that play. Giving roles never keeps the curtain down: if they
+can't all be played as you gave them, as many as possible are.
+
 A tour is played in one sitting, and nothing is saved.
 
 ## How far you can trust it

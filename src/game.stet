@@ -33,6 +33,8 @@ fn obey(edit tour: Tour, command: Command) -> Text {
   claim if command is not (:go(_)
       | :hire
       | :fire(_)
+      | :give(_, _, _)
+      | :take_back(_)
       | :cut(_, _)
       | :narrate(_, _)
       | :restore(_, _)
@@ -60,7 +62,18 @@ fn obey(edit tour: Tour, command: Command) -> Text {
     }
     :plays => screens.plays(tour)
     :read(script) => playbill.script(tour.script(script).play, tour.company.size)
-    :cast(script) => playbill.cast_list(tour.script(script).play, tour.actors())
+    :cast(script) => {
+      chosen = tour.script(script)
+      playbill.cast_list(chosen.play, tour.casting_of(chosen), chosen.gifts, tour.company.size)
+    }
+    :give(script, actor_typed, role_typed) => {
+      (actor, role) = tour.give(script, actor_typed, role_typed)
+      "{actor} has been given {role}.\n"
+    }
+    :take_back(script) => {
+      tour.take_back_roles(script)
+      "Every role is open again.\n"
+    }
     :hint(script) => playbill.hint(tour.script(script).play, script, tour.company.size)
     :cut(script, scenes) => revise(edit tour, script, scenes, :cut)
     :narrate(script, scenes) => revise(edit tour, script, scenes, :narrated)

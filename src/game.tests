@@ -116,7 +116,16 @@ test "narrating is free, and lasts until the scene is restored" {
 test "the help explains narrating" {
   var tour = Tour(plain_season(2, 10))
   help = say(edit tour, "help")
-  expect help.contains("  narrate a 3  have the Narrator") and help.contains("takes 3 minutes")
+  expect help.contains("  narrate a 3        have the Narrator")
+    and help.contains("takes 3 minutes")
+}
+
+test "the help explains giving roles, and fits the screen" {
+  var tour = Tour(plain_season(2, 10))
+  help = say(edit tour, "help")
+  expect help.contains("  give a Ada Jasper  give an actor a role")
+    and help.contains("give a alone")
+  expect help.lines().all(row => row.size < 80)
 }
 
 test "a line that's refused says why, and changes nothing" {
@@ -131,6 +140,9 @@ test "a line that's refused says why, and changes nothing" {
     ("narrate d 1", "The plays in the trunk are A to C."),
     ("narrate a 1 2 3", "At least one scene has to be acted, so nothing was changed."),
     ("narrate a 2 3", "Two narrated scenes can't follow each other, so nothing was changed."),
+    ("give a Ada", "Type it like this: give a Ada Jasper"),
+    ("give d", "The plays in the trunk are A to C."),
+    ("give a Zed Maid", "Nobody of that name is on the bus."),
     ("read d", "The plays in the trunk are A to C."),
     ("go 2", "That costs $500, and you have $120."),
     ("go 3", "No such town is on offer. Type look to see the choice."),

@@ -1,9 +1,9 @@
 // What the player is told about a play: its script, its casting, and what stands in the way.
 import unicode
 import ./advice { RushedChange }
-import ./casting
+import ./casting { Gifts }
 import ./play { Play }
-import ./production { Actor, Production }
+import ./production { Production }
 import ./prose { capitalized, letter, listed, numbers, paragraph, scenes_named }
 
 fn minutes(count: Int) -> Text { count.with_noun("minute", "minutes") }
@@ -60,7 +60,7 @@ pub fn script(play: Play, actor_count: Size) -> Text {
 }
 
 // Shows who is on stage in each remaining scene.
-fn chart(play: Play, show: Production?) -> Text {
+fn chart(play: Play, show: Production?, gifts: Gifts) -> Text {
   kept = play.kept_scenes()
   var rows: List<List<Text>> = [
     [
@@ -75,7 +75,8 @@ fn chart(play: Play, show: Production?) -> Text {
   for at, role in play.roles {
     if play.minutes_on_stage(at) == 0 { continue }
     actor = if show is some(made) and made.actor_of[at] is some(who) {
-      made.actors[who].name
+      name = made.actors[who].name
+      if gifts.get(at) == name { "{name}*" } else { name }
     } else {
       Text("")
     }
@@ -128,15 +129,15 @@ pub fn obstacle(play: Play, actor_count: Size) -> Text {
   }
 }
 
-pub fn cast_list(play: Play, actors: [Actor]) -> Text {
-  show = casting.cast(play, actors)
+// `show` is the play's casting, or none if this many actors can't cast it.
+pub fn cast_list(play: Play, show: Production?, gifts: Gifts, actor_count: Size) -> Text {
   verdict = if show is none {
-    obstacle(play, actors.size)
+    obstacle(play, actor_count)
   } else {
     Text("Every role is cast, with time to change.\n")
   }
 
-  "{chart(play, show)}\n{verdict}"
+  "{chart(play, show, gifts)}\n{verdict}"
 }
 
 pub fn hint(play: Play, script_at: Int, actor_count: Size) -> Text {

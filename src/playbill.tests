@@ -1,5 +1,9 @@
 import ./samples { average_actors, haunting, role, scene, whodunit, with_cuts, with_narration }
 
+fn cast_list_for(play: Play, actor_count: Size, gifts: Gifts = Map()) -> Text {
+  cast_list(play, casting.cast(play, average_actors(actor_count), gifts), gifts, actor_count)
+}
+
 test "the summary warns of every hole, and of a cut ending" {
   expect summary(with_cuts(whodunit(), [0, 1]), 4) == """
     Whodunit has 3 of its 5 scenes, and runs 64 minutes. It needs 1 actor, and you
@@ -26,7 +30,7 @@ test "a script says what each scene needs, and which remaining ones need it" {
 }
 
 test "the cast list leaves out cut scenes, and the roles that went with them" {
-  expect cast_list(with_cuts(haunting(), [0]), average_actors(1)) == """
+  expect cast_list_for(with_cuts(haunting(), [0]), 1) == """
     Role       Style    Dress     2  3
     Maid       serious     1m     #  #
     Knight     serious    10m     .  #
@@ -70,7 +74,7 @@ test "a narrated scene remains in the script, with its notes as if it were acted
 }
 
 test "in the cast list, a narrated scene has just the Narrator, and so is never crowded" {
-  expect cast_list(with_narration(haunting(), [0]), average_actors(1)) == """
+  expect cast_list_for(with_narration(haunting(), [0]), 1) == """
     Role          Style    Dress     1  2  3
     Maid          serious     1m     .  #  #
     Knight        serious    10m     .  .  #
@@ -91,4 +95,23 @@ test "the Narrator can be part of a tangle" {
       1 to 2  the Narrator to King  a coat      3m   2m
 
     """
+}
+
+test "the cast list stars a given role, and not its actor's other ones" {
+  expect cast_list_for(haunting(), 2, Map.of_pairs([(2, "Actor 2")])) == """
+    Role       Style    Dress  Actor      1  2  3
+    Ghost      serious     5m  Actor 2    #  .  .
+    Maid       serious     1m  Actor 1    #  #  #
+    Knight     serious    10m  Actor 2*   .  .  #
+    (minutes)                            10  6 12
+
+    Every role is cast, with time to change.
+
+    """
+}
+
+test "a gift doesn't show if its actor has left, or if the play can't be cast" {
+  expect cast_list_for(haunting(), 2, Map.of_pairs([(2, "Zed")])) == cast_list_for(haunting(), 2)
+  expect cast_list_for(haunting(), 1, Map.of_pairs([(2, "Actor 1")]))
+    == cast_list_for(haunting(), 1)
 }

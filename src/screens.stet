@@ -29,6 +29,10 @@ pub fn help() -> Text {
     "An actor can play several roles, if they never meet and there's time to dress for each. The "
       + "time is the scenes in between, and {blackout_minutes} minutes for every blackout. So a cut "
       + "can remove a role, but it can also take away somebody's time to change.",
+    "The game chooses the casting, around any roles that you give. Type a role in full, as the cast chart "
+      + "names it, and a * there marks its actor. It's free, and lasts until you give the role again, take "
+      + "the play's roles back or lose the actor. If they can't all be played as you gave them, as many as "
+      + "possible are.",
     "Critics like a whole script, an ending, and actors who suit their roles. If you cut a scene that a remaining "
       + "one needs, they'll find the plot hole. Holes bring refunds too, as does a show of under an hour.",
     "A narrated scene takes {narration_minutes} minutes, and only the Narrator is on stage: one more role for "
