@@ -32,7 +32,8 @@ names it, in capitals or not. `cast` and `perform` then choose the best casting 
 you gave, and the chart marks each with a star, as in `Otto*`. It's free, and lasts from night to
 night and through `restore`, until you give the role to somebody else or the actor leaves. `give a`
 alone takes back all that you gave in that play. Giving roles never keeps the curtain down: if they
-can't all be played as you gave them, as many as possible are.
+can't all be played as you gave them, as many as possible are, and you're told who stands in for the
+rest.
 
 A tour is played in one sitting, and nothing is saved.
 

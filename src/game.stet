@@ -84,7 +84,9 @@ fn obey(edit tour: Tour, command: Command) -> Text {
     :restore(script, scenes) => revise(edit tour, script, scenes, :acted)
     :perform(script) => {
       night = tour.perform(script)
-      screens.evening(tour, night)
+      show = night.show else panic("a performance has a show")
+      notice = playbill.stand_ins(show.production, tour.script(script).gifts)
+      "{notice}{if notice.is_empty() { "" } else { "\n" }}{screens.evening(tour, night)}"
     }
     :skip => {
       night = tour.skip()

@@ -304,3 +304,40 @@ test "a wrong play is refused first, then a wrong name, and then a wrong role" {
     == "The play has no such role, so nothing was changed.\n"
   expect say(edit tour, "cast b") == open_casting
 }
+
+// The ticket has no examples of the cases from here on. NOTES.md says how they were decided.
+
+test "an actor who is given two people who meet plays one, and the show goes on and says so" {
+  var tour = summer(7, ["fire Ines", "go 1", "give b Otto the Knight"])
+  expect say(edit tour, "give b Otto the Squire") == "Otto has been given the Squire.\n"
+  notice = """
+    The roles that you gave don't all fit together, so Priya plays the Squire
+    instead of Otto.
+
+    """
+
+  chart = say(edit tour, "cast b")
+  expect chart.count("*") == 1 and chart.contains("The Knight   serious    15m  Otto*")
+  expect chart.ends_with("with time to change.\n{notice}")
+  expect say(edit tour, "hint b") == "It can be cast as it stands.\n"
+  expect say(edit tour, "perform b").starts_with("{notice}\n  | The Courier")
+}
+
+test "a role that a cut has made too quick a change goes back to its actor with the scene" {
+  var tour = summer(7, ["give b Otto the Ghost", "give b Otto the Maid", "give b Otto the Fool"])
+  before = say(edit tour, "cast b")
+  expect before.count("Otto*") == 3 and not before.contains("instead")
+
+  _ = say(edit tour, "cut b 7")
+  rushed = say(edit tour, "cast b")
+  expect rushed.count("Otto*") == 2 and rushed.count("instead") == 1
+  _ = say(edit tour, "restore b")
+  expect say(edit tour, "cast b") == before
+}
+
+test "the roles of an actor who has left are cast as if they'd never been given" {
+  var tour = summer(7, ["give b Ines Crispin", "give b Ines the Fool", "fire Ines", "go 1"])
+  expect say(edit tour, "cast b") == open_casting
+  var plain = summer(7, ["fire Ines", "go 1"])
+  expect say(edit tour, "perform b") == say(edit plain, "perform b")
+}

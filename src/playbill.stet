@@ -129,12 +129,27 @@ pub fn obstacle(play: Play, actor_count: Size) -> Text {
   }
 }
 
+// Names each role that isn't played by the actor it was given to, though they're on the bus. It's
+// empty if there's none.
+pub fn stand_ins(show: Production, gifts: Gifts) -> Text {
+  var swaps = List<Text>()
+  for at, role in show.play.roles {
+    wanted = gifts.get(at) else continue
+    name = show.actors[show.actor_of[at] else continue].name
+    if name != wanted and show.actors.any(actor => actor.name == wanted) {
+      swaps.push("{name} plays {role.name} instead of {wanted}")
+    }
+  }
+
+  if swaps.is_empty() { return "" }
+  paragraph("The roles that you gave don't all fit together, so {listed(swaps)}.")
+}
+
 // `show` is the play's casting, or none if this many actors can't cast it.
 pub fn cast_list(play: Play, show: Production?, gifts: Gifts, actor_count: Size) -> Text {
-  verdict = if show is none {
-    obstacle(play, actor_count)
-  } else {
-    Text("Every role is cast, with time to change.\n")
+  verdict = match show {
+    none => obstacle(play, actor_count)
+    some(made) => "Every role is cast, with time to change.\n{stand_ins(made, gifts)}"
   }
 
   "{chart(play, show, gifts)}\n{verdict}"

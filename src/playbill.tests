@@ -115,3 +115,22 @@ test "a gift doesn't show if its actor has left, or if the play can't be cast" {
   expect cast_list_for(haunting(), 1, Map.of_pairs([(2, "Actor 1")]))
     == cast_list_for(haunting(), 1)
 }
+
+test "the cast list names each stand-in, and doesn't star them" {
+  play = Play("Three", :comedy, ["Tom", "Dick", "Harry"].map(name => role(name, 1)), [
+    scene([0, 1, 2], 5),
+  ])
+  gifts: Gifts = Map.of_pairs([(2, "Actor 1"), (1, "Actor 1"), (0, "Actor 1")])
+  expect cast_list_for(play, 3, gifts) == """
+    Role       Style    Dress  Actor      1
+    Tom        serious     1m  Actor 3    #
+    Dick       serious     1m  Actor 2    #
+    Harry      serious     1m  Actor 1*   #
+    (minutes)                             5
+
+    Every role is cast, with time to change.
+    The roles that you gave don't all fit together, so Actor 3 plays Tom instead of
+    Actor 1 and Actor 2 plays Dick instead of Actor 1.
+
+    """
+}
