@@ -5,6 +5,7 @@ import ./casting
 import ./commands
 import ./game
 import ./play { Play }
+import ./production { Production }
 import ./prose { letter }
 import ./samples { is_allowed, reports_the_holes, with_bits_cut }
 import ./screens
@@ -95,6 +96,15 @@ test "following the stage manager ends in plot holes and a poor name" {
   expect tour.score() < 1500
 }
 
+fn follow_the_hint(edit tour: Tour, script: Int) {
+  for _ in 0..2 {
+    hint = say(edit tour, "hint {letter(script)}")
+    if hint.starts_with("It can be cast") { break }
+    start = hint.find_bytes("restore ") else hint.find_bytes("cut ") else panic("no advice")
+    expect not say(edit tour, hint[start..]).contains("nothing was changed")
+  }
+}
+
 // Narrates and cuts at random, and then types whatever the hint says until the play can be cast.
 fn reckless_night(edit tour: Tour, edit rng: random.Rng) {
   road = tour.roads().find_min_by(town => town.fuel) else panic("no road")
@@ -105,13 +115,7 @@ fn reckless_night(edit tour: Tour, edit rng: random.Rng) {
     _ = say(edit tour, "{verb} {letter(script)} {rng.between(1, 11)}")
   }
 
-  for _ in 0..2 {
-    hint = say(edit tour, "hint {letter(script)}")
-    if hint.starts_with("It can be cast") { break }
-    start = hint.find_bytes("restore ") else hint.find_bytes("cut ") else panic("no advice")
-    expect not say(edit tour, hint[start..]).contains("nothing was changed")
-  }
-
+  follow_the_hint(edit tour, script)
   version = copy tour.trunk[script].play
   for verb in ["read", "cast"] { _ = say(edit tour, "{verb} {letter(script)}") }
   paper = say(edit tour, "perform {letter(script)}")
@@ -127,6 +131,82 @@ test "however I narrate, the hint is never refused, and leads to a show that kee
   }
 
   expect narrated >= 50
+}
+
+// Gives a role at random, and notes it in the player's own record, by play and role.
+fn give_at_random(
+  edit tour: Tour,
+  edit given: Map<(Int, Int), Text>,
+  script: Int,
+  edit rng: random.Rng,
+) {
+  before = copy tour.trunk
+  if rng.chance(0.1) {
+    _ = say(edit tour, "give {letter(script)}")
+    given.retain((key, _) => key.0 != script)
+  } else {
+    name = prose.pick(edit rng, tour.actors()).name
+    role = rng.below(before[script].play.roles.size)
+    role_name = before[script].play.roles[role].name
+    expect say(edit tour, "give {letter(script)} {name} {role_name}")
+      == "{name} has been given {role_name}.\n"
+    given[(script, role)] = name
+  }
+
+  for at, other in before {
+    expect tour.trunk[at].play == other.play and (at == script or tour.trunk[at] == other)
+  }
+}
+
+// Reads the chart as a player would. It has to have just the show's roles and actors, with a star
+// for each that was given. Returns how many given roles went to a stand-in.
+fn check_chart(chart: Str, show: Production, given: Map<(Int, Int), Text>, script: Int) -> Int {
+  var rows = List<Text>(), stand_ins = 0
+  for at, role in show.play.roles {
+    name = show.actors[show.actor_of[at] else continue].name
+    wanted = given.get((script, at))
+    star = if wanted == name { "*" } else { "" }
+    rows.push("{prose.capitalized(role.name)} {role.style.name} {role.dressing}m {name}{star}")
+    if wanted != name and show.actors.any(actor => wanted == actor.name) { stand_ins += 1 }
+  }
+
+  printed = chart.cut_text("\n(minutes)").0.lines()[1..].map(row => {
+    row.words().filter(word => word != "#" and word != ".").join(" ")
+  })
+
+  expect printed == rows and chart.count("instead") == stand_ins
+  stand_ins
+}
+
+test "however I give roles, the hint leads to a show, which is cast as the chart said" {
+  set_time_limit(120s)
+  var stars = 0, stand_ins = 0
+  for seed in 0..20 {
+    var rng = random.new(seed), tour = Tour(season.draw(seed)), given = Map<(Int, Int), Text>()
+    while tour.phase is :on_the_road {
+      for _ in 0..6 {
+        give_at_random(edit tour, edit given, rng.below(tour.trunk.size), edit rng)
+      }
+
+      road = tour.roads().find_min_by(town => town.fuel) else panic("no road")
+      _ = say(edit tour, "go {road + 1}")
+      _ = say(edit tour, "hire")
+      script = rng.below(tour.trunk.size)
+      _ = say(edit tour, "restore {letter(script)}")
+      _ = say(edit tour, "narrate {letter(script)} {rng.between(1, 20)}")
+      follow_the_hint(edit tour, script)
+
+      chart = say(edit tour, "cast {letter(script)}")
+      nights_done = tour.diary.size
+      paper = say(edit tour, "perform {letter(script)}")
+      show = tour.diary[nights_done].show else panic("the theater was dark")
+      stand_ins += check_chart(chart, show.production, given, script)
+      stars += chart.count("*")
+      expect paper.starts_with(chart.cut_text("time to change.\n").1 else panic("it wasn't cast"))
+    }
+  }
+
+  expect stars >= 200 and stand_ins >= 30
 }
 
 type Small = u8 where it <= 13

@@ -25,6 +25,17 @@ expect_text 'You hand in the keys'
 expect_text '(1 narrated)'
 expect_text 'was only narrated'
 
+# A role's name may be any length, and a role may be given any number of times.
+{
+  printf 'give b Otto'
+  yes ' the' | head -n 1000000 | tr -d '\n'
+  echo
+  yes 'give b Otto the Fool' | head -n 10000
+  echo 'cast b'
+} | "$PROGRAM" --seed 7 > out
+expect_text 'The play has no such role'
+expect_text 'Otto*'
+
 # Plays whole summers through a pipe, cutting whatever the stage manager says to.
 for seed in 1 2 3; do
   : > moves
