@@ -4,7 +4,7 @@ import ./play { Staging }
 import ./playbill
 import ./prose { money }
 import ./screens
-import ./tour { Script, Tour, keeps_the_cuts, revises }
+import ./tour { Script, Tour, keeps_the_cuts, keeps_the_gifts, only_recasts, revises }
 
 pub data Reply { text: Text, is_last: Bool = false }
 
@@ -25,9 +25,26 @@ spec fn cuts_as_told(command: Command, before: [Script], after: [Script]) -> Boo
   }
 }
 
+// Only `give` changes which roles are given, and it changes nothing else in the trunk.
+spec fn gives_as_told(command: Command, before: [Script], after: [Script]) -> Bool {
+  match command {
+    :give(script, _, _) | :take_back(script) => only_recasts(before, after, script)
+    else => keeps_the_gifts(before, after)
+  }
+}
+
 fn obey(edit tour: Tour, command: Command) -> Text {
   claim if fails { identical(tour, old tour) }
   claim if succeeds { cuts_as_told(command, (old tour).trunk, tour.trunk) }
+  claim if succeeds { gives_as_told(command, (old tour).trunk, tour.trunk) }
+
+  // Giving roles is free.
+  claim if command is :give(_, _, _) | :take_back(_) {
+    tour.cash == (old tour).cash
+      and tour.fame == (old tour).fame
+      and tour.company == (old tour).company
+      and tour.phase == (old tour).phase
+  }
 
   // Looking around is free, and so is asking for help.
   claim if command is not (:go(_)

@@ -69,6 +69,21 @@ pub spec fn keeps_the_cuts(before: [Script], after: [Script]) -> Bool {
   before.size <= after.size and every at, script in before { after[at].play == script.play }
 }
 
+// Each play's roles are given just as they were.
+pub spec fn keeps_the_gifts(before: [Script], after: [Script]) -> Bool {
+  before.size <= after.size
+    and every at, script in before { identical(after[at].gifts, script.gifts) }
+}
+
+// Nothing in the trunk has changed, except perhaps who has been given this script's roles.
+pub spec fn only_recasts(before: [Script], after: [Script], script: Int) -> Bool {
+  0 <= script < before.size and after.size == before.size and every at, other in before {
+    after[at].play == other.play
+      and after[at].showings == other.showings
+      and (at == script or identical(after[at].gifts, other.gifts))
+  }
+}
+
 // Just these scenes of this script are now staged this way.
 pub spec fn revises(
   before: [Script],
@@ -199,6 +214,7 @@ pub fn Tour.dismiss(edit self, name: Str) -> Member {
 pub fn Tour.set_staging(edit self, script: Int, scenes: [Int], staging: Staging) {
   claim if fails { identical(self, old self) }
   claim if succeeds { revises(old @trunk, @trunk, script, scenes, staging) }
+  claim keeps_the_gifts(old @trunk, @trunk)
 
   // While the tour lasts, real scenes are only refused if the play would no longer be fit to show.
   claim if fails and @phase is not :over(_) and 0 <= script < @trunk.size {
@@ -224,6 +240,31 @@ pub fn Tour.set_staging(edit self, script: Int, scenes: [Int], staging: Staging)
 
 // Returns the actor's name and the role's, as the game spells them.
 pub fn Tour.give(edit self, script: Int, actor_name: Str, role_name: Str) -> (Text, Text) {
+  claim if fails { identical(self, old self) }
+  claim if succeeds { only_recasts(old @trunk, @trunk, script) }
+
+  // It's free.
+  claim identical(self, Tour { ..old self, trunk: @trunk })
+
+  // While the tour lasts, any of a play's roles can be given to anyone on the bus.
+  claim succeeds
+    == (@phase is not :over(_)
+      and 0 <= script < @trunk.size
+      and @company.any(member => member.actor.name.equals_no_case_ascii(actor_name))
+      and @trunk[script].play.roles.any(role => role.name.equals_no_case_ascii(role_name)))
+
+  // The role that was named now belongs to the actor who was named, and no other role has moved.
+  claim if succeeds {
+    result.0.equals_no_case_ascii(actor_name)
+      and result.1.equals_no_case_ascii(role_name)
+      and @company.any(member => member.actor.name == result.0)
+      and any at, role in @trunk[script].play.roles {
+        role.name == result.1 and @trunk[script].gifts.get(at) == result.0 and every other: Size {
+          other == at or @trunk[script].gifts.get(other) == (old @trunk)[script].gifts.get(other)
+        }
+      }
+  }
+
   @refuse_if_over()
   roles = @script(script).play.roles
   actor = @company[@find_member(actor_name)].actor
@@ -234,6 +275,14 @@ pub fn Tour.give(edit self, script: Int, actor_name: Str, role_name: Str) -> (Te
 }
 
 pub fn Tour.take_back_roles(edit self, script: Int) {
+  claim if fails { identical(self, old self) }
+  claim succeeds == (@phase is not :over(_) and 0 <= script < @trunk.size)
+  claim if succeeds {
+    only_recasts(old @trunk, @trunk, script) and @trunk[script].gifts.is_empty()
+  }
+
+  claim identical(self, Tour { ..old self, trunk: @trunk })
+
   @refuse_if_over()
   _ = @script(script)
   @trunk[script].gifts.clear()
@@ -241,7 +290,7 @@ pub fn Tour.take_back_roles(edit self, script: Int) {
 
 pub fn Tour.perform(edit self, script: Int) -> Night {
   claim if fails { identical(self, old self) }
-  claim keeps_the_cuts(old @trunk, @trunk)
+  claim keeps_the_cuts(old @trunk, @trunk) and keeps_the_gifts(old @trunk, @trunk)
 
   // The curtain stays down for want of a cast only if these actors have no way to play it.
   claim if fails Refusal.cannot_cast(_) {
@@ -260,6 +309,11 @@ pub fn Tour.perform(edit self, script: Int) -> Night {
       and 0 <= script < (old @trunk).size
       and show.production.play == (old @trunk)[script].play
       and show.production.actors == (old @company).map(member => member.actor)
+  }
+
+  // Its casting is the one that `cast` would have shown.
+  claim if succeeds and result.show is some(show) {
+    (old self).casting_of((old @trunk)[script]) == show.production
   }
 
   // It has an acted scene, and never two narrated scenes in a row.
@@ -318,7 +372,7 @@ pub fn Tour.perform(edit self, script: Int) -> Night {
 // The theater stays dark, but the company still has to be paid.
 pub fn Tour.skip(edit self) -> Night {
   claim if fails { identical(self, old self) }
-  claim keeps_the_cuts(old @trunk, @trunk)
+  claim keeps_the_cuts(old @trunk, @trunk) and keeps_the_gifts(old @trunk, @trunk)
   claim if succeeds { @cash == old @cash - result.wages and @fame == old @fame }
 
   @end_night(@town(), none)
@@ -327,7 +381,7 @@ pub fn Tour.skip(edit self) -> Night {
 fn Tour.end_night(edit self, take town: Town, take show: Show?) -> Night {
   claim result.show == old show
   claim @cash == old @cash - result.wages and @fame == old @fame
-  claim keeps_the_cuts(old @trunk, @trunk)
+  claim keeps_the_cuts(old @trunk, @trunk) and keeps_the_gifts(old @trunk, @trunk)
   claim every at, script in old @trunk { @trunk[at].showings == script.showings }
 
   var news = List<News>()
