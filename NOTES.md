@@ -51,7 +51,7 @@
 - A narrated scene lasts 3 minutes, with the usual blackouts, and only the Narrator is on stage.
 - The Narrator is a serious role, listed last, in a shawl that takes 2 minutes. It's cast like any
   other, and counts toward the actors needed, the acting mark and the roles played. With nothing
-  narrated, there's no such role.
+  narrated, it isn't listed and needs no actor, but it can still be given.
 - A narrated scene still tells its fact, and has a hole for each of its own setups that's cut. A
   narrated ending is an ending.
 - A hole doesn't spread. A scene that has lost its setup still tells its own fact, so only the

@@ -48,9 +48,11 @@ would stop with an error if one didn't.
 
 **Proved.** These are about the game's state. Reading what you type, making the move that it names
 and printing the answer are only tested, and no proof rules out stopping with an error.
-- In a town, a play from the trunk is refused only if your actors have no way to cast it. The number
-  of actors that a play "needs" is never too high. That it's enough is only tested.
-- Nobody is given a role that's in no acted scene, apart from the Narrator when a scene is narrated.
+- In a town, a play from the trunk is refused only if your actors have no way to cast it, whatever
+  roles you've given. The number of actors that a play "needs" is never too high. That it's enough
+  is only tested.
+- Nobody is cast in a role that's in no acted scene, even one that you gave them, apart from the
+  Narrator when a scene is narrated.
 - Every show has an acted scene, and never two narrated scenes in a row. That the summer's plays
   start out that way is checked when the tour begins. During the tour, cutting or narrating a play's
   scenes is refused only if it would break that rule.
@@ -63,6 +65,11 @@ and printing the answer are only tested, and no proof rules out stopping with an
 - Only `cut`, `narrate` and `restore` change what's acted, narrated or cut in a play in the trunk,
   and only in the scenes that they name (all of that play's, for a `restore` that names none). That
   new plays arrive with every scene acted is only tested.
+- `give` is free, and never changes another play, or which scenes are acted, narrated or cut. During
+  the tour, any of a play's roles can be given to anyone on the bus, which moves no other role.
+  Taking them back leaves none given in that play, and no other command changes what you gave.
+- `perform` stages the casting that the game works out for `cast`. That the chart prints that
+  casting is only tested.
 - The stars follow from the marks for the script and the acting, the ending, the numbers of holes
   and of narrated scenes, and the town's own critic, as NOTES.md says. Working out those marks, the
   running time and whether there's an ending is only tested.
@@ -74,7 +81,9 @@ and printing the answer are only tested, and no proof rules out stopping with an
 - A command that's refused changes nothing, and nor does one that only looks at something.
 
 **Only tested.**
-- That the casting is the best one, against trying every casting of small plays.
+- That the casting has as many given roles with their actors as will fit, and is the best one that
+  does, against trying every casting of small plays. Also that a role is open again when its actor
+  leaves, and the chart's stars and stand-ins, which are read back against each show of 20 summers.
 - That the hint is never refused, loses the least running time, and gives up only when no further
   cuts would do, against trying every set of cuts. Also the reasons that are given when a play can't
   be cast.
