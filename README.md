@@ -41,10 +41,9 @@ A tour is played in one sitting, and nothing is saved.
 
 **Checked before every show, by a check that is proved exact.** No actor plays two people in one
 scene or changes faster than a costume allows, and every remaining role has an actor. That goes for
-the Narrator too, and a narrated scene gives the others 3 minutes to change. It's proved that no
-play is performed without passing this check, as it's cut and narrated that night and with the
-actors who are on the bus. That the search's casting always passes is only tested, and the game
-would stop with an error if one didn't.
+the Narrator too, and a narrated scene gives the others 3 minutes to change. It's proved that
+every show passes this check, with that night's scenes and the actors who are on the bus. That the
+game always chooses a casting that passes is only tested, and it would stop with an error if not.
 
 **Proved.** These are about the game's state. Reading what you type, making the move that it names
 and printing the answer are only tested, and no proof rules out stopping with an error.
@@ -65,25 +64,28 @@ and printing the answer are only tested, and no proof rules out stopping with an
 - Only `cut`, `narrate` and `restore` change what's acted, narrated or cut in a play in the trunk,
   and only in the scenes that they name (all of that play's, for a `restore` that names none). That
   new plays arrive with every scene acted is only tested.
-- `give` is free, and never changes another play, or which scenes are acted, narrated or cut. During
-  the tour, any of a play's roles can be given to anyone on the bus, which moves no other role.
-  Taking them back leaves none given in that play, and no other command changes what you gave.
-- `perform` stages the casting that the game works out for `cast`. That the chart prints that
+- `give` is free, and never changes another play, or which scenes are acted, narrated or cut.
+- During the tour, any of a play's roles can be given to anyone on the bus. The game keeps a list of
+  what you gave, and only `give` changes it: for the one role that you name, or by emptying that
+  play's list. That the casting follows this list is only tested. Giving one role can change who
+  plays the others, even ones that you gave.
+- `perform` stages the casting that the game has chosen for that play. That `cast` shows the same
   casting is only tested.
-- The stars follow from the marks for the script and the acting, the ending, the numbers of holes
-  and of narrated scenes, and the town's own critic, as NOTES.md says. Working out those marks, the
-  running time and whether there's an ending is only tested.
+- A review's stars follow from the marks for the script and the acting, the ending, the numbers of
+  holes and of narrated scenes, and the town's own critic, as NOTES.md says. Working out those marks,
+  the running time and whether there's an ending is only tested.
 - The crowd, the ticket sales, the refunds for each hole and the hat are as NOTES.md says. Each show
-  counts against its own play's next crowd. A crowd never exceeds the seats, and refunds never
-  exceed sales.
+  adds one to its own play's count of showings. That the count lasts until the play's next show is
+  only tested. A crowd never exceeds the seats, and refunds never exceed sales.
 - The cash box changes by just the fuel, the fees, the takings and the wages, and is never
   overdrawn. Working out the wages is only tested. Each show moves fame by its stars.
 - A command that's refused changes nothing, and nor does one that only looks at something.
 
 **Only tested.**
-- That the casting has as many given roles with their actors as will fit, and is the best one that
-  does, against trying every casting of small plays. Also that a role is open again when its actor
-  leaves, and the chart's stars and stand-ins, which are read back against each show of 20 summers.
+- That actors play as many of the roles that you gave them as will fit, with the best casting around
+  those, against trying every casting of small plays. Also that a role is open again when its actor
+  leaves.
+- The `cast` chart, with its `*` marks and stand-ins, which is compared with each show of 20 summers.
 - That the hint is never refused, loses the least running time, and gives up only when no further
   cuts would do, against trying every set of cuts. Also the reasons that are given when a play can't
   be cast.
