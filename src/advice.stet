@@ -1,7 +1,7 @@
 // Help for a player whose play can't be cast: what's in the way, and which cuts would clear it.
 import ./casting
 import ./play { Play, blackout_minutes }
-import ./production { find_clash }
+import ./production { find_clash, is_first_rushed }
 
 pub data RushedChange { from: Size, to: Size, exit: Size, entrance: Size }
 
@@ -11,6 +11,12 @@ pub type Obstacle =
 
 // The play must be one that this many actors can't perform.
 pub fn obstacle(play: Play, actor_count: Size) -> Obstacle {
+  claim if result is :tangled(_, changes) {
+    every change in changes {
+      is_first_rushed(play, change.from, change.to, change.exit, change.entrance)
+    }
+  }
+
   crowded = play.kept_scenes().filter(at => play.scenes[at].headcount() > actor_count)
   if not crowded.is_empty() { return :crowded(crowded) }
 

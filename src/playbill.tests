@@ -1,4 +1,10 @@
-import ./samples { average_actors, haunting, role, scene, whodunit, with_cuts, with_narration }
+import random
+import ./play { Genre }
+import ./playwright
+import ./samples {
+  as_played, average_actors, haunting, partly_narrated, role, scene, small_play, whodunit,
+  with_cuts, with_narration,
+}
 
 fn cast_list_for(play: Play, actor_count: Size, gifts: Gifts = Map()) -> Text {
   cast_list(play, casting.cast(play, average_actors(actor_count), gifts), gifts, actor_count)
@@ -95,6 +101,57 @@ test "the Narrator can be part of a tangle" {
       1 to 2  the Narrator to King  a coat      3m   2m
 
     """
+}
+
+// Follows an actor with just these two roles through the show, by the clock. Returns the entrance
+// and the table's row for the first time that they're late into the second, unless the two meet.
+fn first_late_entrance(play: Play, from: Size, to: Size) -> (Size, Text)? {
+  played = as_played(play)
+  if played.any(seen => seen.roles.has(from) and seen.roles.has(to)) { return none }
+
+  wanted = play.roles[to]
+  var clock = 0, went_off: (Size, Int)? = none
+  for at, entrance in play.kept_scenes() {
+    if played[at].roles.has(to) and went_off.take() is some((exit, since)) {
+      if clock - since < wanted.dressing {
+        change = "{play.roles[from].name} to {wanted.name} {wanted.costume} {wanted.dressing}m"
+        return (entrance, "{exit + 1} to {entrance + 1} {change} {clock - since}m")
+      }
+    }
+
+    clock += played[at].minutes
+    if played[at].roles.has(from) { went_off = (entrance, clock) }
+    clock += 2
+  }
+
+  none
+}
+
+// Reads the table for a company that's one actor short. Returns how many rows it has.
+fn check_rushed_table(play: Play) -> Int {
+  count = Size.of(casting.fewest_actors(play) - 1) else return 0
+  :tangled(blamed, _) = advice.obstacle(play, count) else return 0
+  late = blamed.flat_map(from => blamed.filter_map(to => first_late_entrance(play, from, to)))
+  printed =
+    obstacle(play, count).lines().filter(row => row.starts_with("  ") and row.ends_with("m"))
+  expect printed.map(row => row.words().list().join(" "))
+    == late.sorted_by(change => change.0).map(change => change.1)
+  printed.size
+}
+
+test "each rushed change is the first that an actor with just those two roles would be late for" {
+  is_narrated = each(false, true)
+  var rows = 0
+  for seed in 0..300 {
+    var rng = random.new(seed)
+    small = small_play(edit rng)
+    written = playwright.write(edit rng, Genre.all[seed % Genre.all.size])
+    for play in [small, with_cuts(written, [rng.below(written.scenes.size)])] {
+      rows += check_rushed_table(if is_narrated { partly_narrated(play, edit rng) } else { play })
+    }
+  }
+
+  expect rows >= 500
 }
 
 test "the cast list stars a given role, and not its actor's other ones" {

@@ -96,6 +96,26 @@ spec fn has_time_to_change(play: Play, from: Int, to: Int) -> Bool {
   }
 }
 
+// An actor with just these two roles goes off as the first, is in neither until they come on as the
+// second, and hasn't the time to dress.
+spec fn is_rushed(play: Play, from: Int, to: Int, exit: Int, entrance: Int) -> Bool {
+  0 <= to < play.roles.size
+    and exit < entrance
+    and is_on_stage(play, from, exit)
+    and is_on_stage(play, to, entrance)
+    and play.time_offstage(exit, entrance) < play.roles[to].dressing
+    and every between in exit + 1..entrance {
+      not is_on_stage(play, from, between) and not is_on_stage(play, to, between)
+    }
+}
+
+// That change is rushed here, and nowhere earlier in the play.
+pub spec fn is_first_rushed(play: Play, from: Int, to: Int, exit: Int, entrance: Int) -> Bool {
+  is_rushed(play, from, to, exit, entrance) and every on in 0..entrance {
+    every off in 0..on { not is_rushed(play, from, to, off, on) }
+  }
+}
+
 // Why an actor who plays one role can't go on to play another.
 pub type Clash = same_scene(Size) | too_quick(exit: Size, entrance: Size)
 
@@ -103,6 +123,9 @@ pub type Clash = same_scene(Size) | too_quick(exit: Size, entrance: Size)
 pub fn find_clash(play: Play, from: Size, to: Size) -> Clash? {
   require to < play.roles.size
   claim (result is not none) == clashes(play, from, to)
+  claim if result is some(:too_quick(exit, entrance)) {
+    is_first_rushed(play, from, to, exit, entrance)
+  }
 
   for at in 0..play.scenes.size {
     if play.has_on_stage(from, at) and play.has_on_stage(to, at) { return :same_scene(at) }
