@@ -22,6 +22,7 @@
 9. Whoever plays the Narrator is on the bus, and has the full time for every change of costume.
 10. Giving a role never changes another play, or which scenes are acted, narrated or cut.
 11. The casting that `cast` shows is the one that `perform` would use.
+12. A rushed change never counts time that its actor spends on stage in either of its two roles.
 
 ## Other rules that a player would notice
 - One actor plays a role all night. Anyone may play any role, and the first costume takes no time.
@@ -29,6 +30,10 @@
 - Each costume takes its own number of minutes to put on. An actor has the scenes that are acted or
   narrated in between, and a two-minute blackout between each scene and the next. So cutting or
   narrating a scene can make a change too tight.
+- The table of rushed changes, in `cast` and a refused `perform`, has the changes that an actor with
+  just those two roles would make. Each starts from the first role's last scene before the second
+  comes on, and "Has" is the time in between. One that's rushed more than once is listed the first
+  time, and the rows are in order of entrance.
 - The casting is the one with the most skill on stage, minute for minute, less a cost for each pair
   of roles that one actor has, even where more doubling would earn another star. But the roles that
   the player has given come first: it's the best of the castings that have the most of those with

@@ -50,6 +50,10 @@ and printing the answer are only tested, and no proof rules out stopping with an
 - In a town, a play from the trunk is refused only if your actors have no way to cast it, whatever
   roles you've given. The number of actors that a play "needs" is never too high. That it's enough
   is only tested.
+- Each rushed change that the game finds, when a play can't be cast, goes from a scene of the first
+  role to one of the second, with neither role on stage in between. It has less time than the costume
+  takes, and it's the first time that this change does. That goes for the Narrator too. Printing the
+  table, with its minutes, and that no change is left out of it, are only tested.
 - Nobody is cast in a role that's in no acted scene, even one that you gave them, apart from the
   Narrator when a scene is narrated.
 - Every show has an acted scene, and never two narrated scenes in a row. That the summer's plays

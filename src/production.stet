@@ -132,7 +132,8 @@ pub fn find_clash(play: Play, from: Size, to: Size) -> Clash? {
   }
 
   for entrance in 0..play.scenes.size {
-    for exit in 0..entrance {
+    // A change starts from the first role's last scene, so look back from the entrance.
+    for exit in reverse 0..entrance {
       is_change = play.has_on_stage(from, exit) and play.has_on_stage(to, entrance)
       if is_change and play.minutes_between(exit, entrance) < play.roles[to].dressing {
         return :too_quick(exit, entrance)
