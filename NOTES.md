@@ -23,6 +23,8 @@
 10. Giving a role never changes another play, or which scenes are acted, narrated or cut.
 11. The casting that `cast` shows is the one that `perform` would use.
 12. A rushed change never counts time that its actor spends on stage in either of its two roles.
+13. When `give`, `cut`, `narrate`, `restore` or `hint` isn't refused, it names just the stand-ins
+    that `cast` would name next.
 
 ## Other rules that a player would notice
 - One actor plays a role all night. Anyone may play any role, and the first costume takes no time.
@@ -46,6 +48,9 @@
 - In the `cast` chart, a `*` marks each role that's played by the actor it was given to. If one goes
   to somebody else, `cast` says so under the chart, and `perform` before the paper. It stays given,
   and goes back to its actor when it fits.
+- `give`, `cut`, `narrate`, `restore` and `hint` end with that same sentence, on the next line, every
+  time that `cast` would print it for their play. A refusal doesn't get it, nor does a play that
+  can't be cast, nor any other reply, such as `read` or `fire`.
 - Giving roles never decides whether a play can be cast. So the actors that a play "needs", the
   hint and the reasons that it can't be cast take no account of them.
 - A scene is acted, narrated or cut, and stays so from night to night. `restore`, `narrate` and

@@ -32,8 +32,10 @@ names it, in capitals or not. `cast` and `perform` then choose the best casting 
 you gave, and the chart marks each with a star, as in `Otto*`. It's free, and lasts from night to
 night and through `restore`, until you give the role to somebody else or the actor leaves. `give a`
 alone takes back all that you gave in that play. Giving roles never keeps the curtain down: if they
-can't all be played as you gave them, as many as possible are, and you're told who stands in for the
-rest.
+can't all be played as you gave them, as many as possible are. `give`, `cut`, `narrate`, `restore`,
+`hint`, `cast` and `perform` all tell you who stands in for the rest, so long as the play can be cast.
+You aren't told when somebody joins or leaves, so after the company changes, `cast` is the way to
+check your given roles.
 
 A tour is played in one sitting, and nothing is saved.
 
@@ -90,9 +92,11 @@ and printing the answer are only tested, and no proof rules out stopping with an
   those, against trying every casting of small plays. Also that a role is open again when its actor
   leaves.
 - The `cast` chart, with its `*` marks and stand-ins, which is compared with each show of 20 summers.
+- That `give`, `cut`, `narrate`, `restore` and `hint` name just the stand-ins that `cast` would, unless
+  they're refused, on drawn commands in 30 summers.
 - That the hint is never refused, loses the least running time, and gives up only when no further
   cuts would do, against trying every set of cuts. Also the reasons that are given when a play can't
-  be cast.
+  be cast, whose table of rushed changes is read back against following each actor by the clock.
 - The newspaper, which is read back for every way to cut four generated plays, and on each night of
   the scripted tours. Also the other screens, and the reading of commands.
 - That generated plays and summers are well formed, and nobody comes on after dying; notices, new

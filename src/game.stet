@@ -8,9 +8,18 @@ import ./tour { Script, Tour, keeps_the_cuts, keeps_the_gifts, only_recasts, rev
 
 pub data Reply { text: Text, is_last: Bool = false }
 
+// Returns what `cast` would now say of this play's stand-ins. It's empty if there's none, or if the
+// play can't be cast.
+fn stand_ins(tour: Tour, script: Int) -> Text {
+  chosen = tour.script(script)
+  if chosen.gifts.is_empty() { return "" }  // This saves searching for a casting.
+  show = tour.casting_of(chosen) else return ""
+  playbill.stand_ins(show, chosen.gifts)
+}
+
 fn revise(edit tour: Tour, script: Int, scenes: [Int], staging: Staging) -> Text {
   tour.set_staging(script, scenes, staging)
-  playbill.summary(tour.script(script).play, tour.company.size)
+  playbill.summary(tour.script(script).play, tour.company.size) + stand_ins(tour, script)
 }
 
 // Only `cut`, `narrate` and `restore` change how a scene is staged, and only if they name it.
@@ -85,13 +94,14 @@ fn obey(edit tour: Tour, command: Command) -> Text {
     }
     :give(script, actor_typed, role_typed) => {
       (actor, role) = tour.give(script, actor_typed, role_typed)
-      "{actor} has been given {role}.\n"
+      "{actor} has been given {role}.\n{stand_ins(tour, script)}"
     }
     :take_back(script) => {
       tour.take_back_roles(script)
       "Every role is open again.\n"
     }
-    :hint(script) => playbill.hint(tour.script(script).play, script, tour.company.size)
+    :hint(script) =>
+      playbill.hint(tour.script(script).play, script, tour.company.size) + stand_ins(tour, script)
     :cut(script, scenes) => revise(edit tour, script, scenes, :cut)
     :narrate(script, scenes) => revise(edit tour, script, scenes, :narrated)
     :restore(script, []) => {
