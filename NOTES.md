@@ -1,12 +1,7 @@
 # Notes
 
 ## Open questions about the spec
-1. What should happen when no casting has every given role with its actor, as when Otto is given two
-   people who meet? The ticket says that `cast` and `perform` put those actors in those roles, but
-   rules 1, 2 and 5 outrank it. So the show goes on with as many of them as will fit, and says which
-   didn't. Keeping the curtain down instead would need an exception to rule 5.
-2. What should happen to a given role when its actor leaves the bus? It's open again, without a
-   word, since rules 3 and 5 allow neither an absent actor nor a refusal.
+None.
 
 ## Rules that must always hold
 1. No actor plays two people in the same scene.
@@ -42,7 +37,8 @@
   their actors.
 - Any of a play's roles can be given to anyone on the bus, even if it needs no actor just now or
   clashes with another of theirs. It's free, and lasts through nights and `restore`, until the role
-  is given again, the play's roles are taken back or the actor leaves.
+  is given again or the play's roles are taken back. It's also open again, without a word, when its
+  actor leaves.
 - `give` is refused for a wrong play, then for a name that isn't on the bus, and then for an unknown
   role. A role is typed in full, in capitals or not, and the reply names it as the paper does.
 - In the `cast` chart, a `*` marks each role that's played by the actor it was given to. If one goes
@@ -51,8 +47,8 @@
 - `give`, `cut`, `narrate`, `restore` and `hint` end with that same sentence, on the next line, every
   time that `cast` would print it for their play. A refusal doesn't get it, nor does a play that
   can't be cast, nor any other reply, such as `read` or `fire`.
-- Giving roles never decides whether a play can be cast. So the actors that a play "needs", the
-  hint and the reasons that it can't be cast take no account of them.
+- Given roles never keep the curtain down, even if they clash. So the actors that a play "needs", the
+  cuts that the hint suggests and the reasons that it can't be cast take no account of them.
 - A scene is acted, narrated or cut, and stays so from night to night. `restore`, `narrate` and
   `cut` are free, and each applies to a scene whichever of the three it was.
 - `narrate` and `cut` are refused whole. After a wrong play or scene, the reason given is the first
