@@ -34,8 +34,8 @@ night and through `restore`, until you give the role to somebody else or the act
 alone takes back all that you gave in that play. Giving roles never keeps the curtain down: if they
 can't all be played as you gave them, as many as possible are. `give`, `cut`, `narrate`, `restore`,
 `hint`, `cast` and `perform` all tell you who stands in for the rest, so long as the play can be cast.
-You aren't told when somebody joins or leaves, so after the company changes, `cast` is the way to
-check your given roles.
+No other reply names the stand-ins, not even when somebody joins or leaves. So after the company
+changes, `cast` is the way to check your given roles.
 
 A tour is played in one sitting, and nothing is saved.
 
