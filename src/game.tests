@@ -1,7 +1,5 @@
+import ./playing { say, summer }
 import ./samples { plain_season, whodunit }
-import ./season
-
-fn say(edit tour: Tour, line: Str) -> Text { respond(edit tour, line)?.text else panic("no reply") }
 
 test "the cast list shows who doubles, and then why a cut has spoiled it" {
   var tour = Tour(plain_season(2, 10))
@@ -180,7 +178,7 @@ test "a rushed change starts from the role's last scene, in the cast list and in
 
     """
 
-  var tour = Tour(season.draw(12))
+  var tour = summer(12)
   expect verdict(edit tour, "a") == reasons
   _ = say(edit tour, "go 1")
   expect say(edit tour, "perform a")
@@ -188,7 +186,7 @@ test "a rushed change starts from the role's last scene, in the cast list and in
 }
 
 test "a change that's thirteen minutes short isn't said to be one minute short" {
-  var tour = Tour(season.draw(167))
+  var tour = summer(167)
   expect verdict(edit tour, "b") == """
     6 actors can't cover Tobias, Odile, Count Mordant, Aunt Agatha, the Dragon, the
     Knight and the Squire. Too many of them share scenes, or leave no time to
@@ -210,7 +208,7 @@ test "a change that's thirteen minutes short isn't said to be one minute short" 
 }
 
 test "a change that's rushed more than once is listed the first time" {
-  var tour = Tour(season.draw(59))
+  var tour = summer(59)
   expect verdict(edit tour, "b") == """
     6 actors can't cover Rosalba, Madame Thorn, Dame Winifred, the Dragon, the
     Automaton, the Witch and the Mayor. Too many of them share scenes, or leave no
@@ -231,8 +229,7 @@ test "a change that's rushed more than once is listed the first time" {
 }
 
 test "the Narrator's change starts from the last scene that they told" {
-  var tour = Tour(season.draw(52))
-  for move in ["fire Dev", "cut a 9", "narrate a 6 8"] { _ = say(edit tour, move) }
+  var tour = summer(52, ["fire Dev", "cut a 9", "narrate a 6 8"])
   expect verdict(edit tour, "a") == """
     5 actors can't cover Sir Malvo, Aunt Agatha, the Dragon, the Knight, the
     Automaton and the Narrator. Too many of them share scenes, or leave no time to

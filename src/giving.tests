@@ -1,17 +1,5 @@
 // Giving roles in real summers, with the replies that the owner gave as examples.
-import ./game
-import ./season
-import ./tour { Tour }
-
-fn say(edit tour: Tour, line: Str) -> Text {
-  game.respond(edit tour, line)?.text else panic("no reply")
-}
-
-fn summer(seed: Int, moves: [Str] = []) -> Tour {
-  var tour = Tour(season.draw(seed))
-  for move in moves { _ = say(edit tour, move) }
-  tour
-}
+import ./playing { evening_of, say, summer }
 
 // Play B of summer 7 without Ines, as the game casts it by itself.
 const open_casting = """
@@ -59,7 +47,7 @@ test "the show uses the given role, which changes who is worn out" {
   var tour = summer(14, ["fire Lola"])
   expect say(edit tour, "give a Basil Mirabel") == "Basil has been given Mirabel.\n"
   _ = say(edit tour, "go 2")
-  expect say(edit tour, "perform a").cut_text("\n== Night").0 == """
+  expect evening_of(edit tour, "a") == """
       | The Courier   [****.]   A SMALL COMPANY, A LARGE EVENING
       |
       | Two Fools and a Ruby played to 55 people. Not a line was lost. The acting
@@ -107,7 +95,7 @@ test "an actor may have several roles, typed in any case, and keeps them after t
 
     """
 
-  expect say(edit tour, "perform b").cut_text("\n== Night").0 == """
+  expect evening_of(edit tour, "b") == """
       | The Courier   [*****]   WE SHALL TELL OUR GRANDCHILDREN
       |
       | The Bitter Chalice played to 45 people. Not a line was lost. The acting was
@@ -390,7 +378,7 @@ test "restoring and narrating name the stand-ins, reading doesn't, and the show 
   expect say(edit tour, "narrate b 3")
     == "Two narrated scenes can't follow each other, so nothing was changed.\n"
   _ = say(edit tour, "go 2")
-  expect say(edit tour, "perform b").cut_text("\n== Night").0 == """
+  expect evening_of(edit tour, "b") == """
     The roles that you gave don't all fit together, so Lola plays Isolde instead of
     Otto.
 

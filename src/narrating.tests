@@ -1,17 +1,5 @@
 // Narrating in real summers, with the replies that the owner gave as examples.
-import ./game
-import ./season
-import ./tour { Tour }
-
-fn say(edit tour: Tour, line: Str) -> Text {
-  game.respond(edit tour, line)?.text else panic("no reply")
-}
-
-fn summer(seed: Int, moves: [Str] = []) -> Tour {
-  var tour = Tour(season.draw(seed))
-  for move in moves { _ = say(edit tour, move) }
-  tour
-}
+import ./playing { evening_of, say, summer }
 
 test "a narrated scene is marked in the script, and can save an actor" {
   var tour = summer(12)
@@ -87,7 +75,7 @@ test "the Narrator is cast, reviewed and counted like any other role" {
 
     """
 
-  expect say(edit tour, "perform a").cut_text("\n== Night").0 == """
+  expect evening_of(edit tour, "a") == """
       | The Courier   [*****]   WE SHALL TELL OUR GRANDCHILDREN
       |
       | The Case of the Ruby played to 45 people. We missed a scene or two. Scene 2
@@ -155,7 +143,7 @@ test "a company of three can finish a story" {
 
     """
 
-  expect say(edit tour, "perform c").cut_text("\n== Night").0 == """
+  expect evening_of(edit tour, "c") == """
       | The Courier   [***..]   MOSTLY A PLAY
       |
       | Much Ado in Antwerp played to 119 people. The script has been pruned with
@@ -355,7 +343,7 @@ test "a narrated scene has a hole of its own in the paper" {
 
     """
 
-  expect say(edit tour, "perform a").cut_text("\n== Night").0 == """
+  expect evening_of(edit tour, "a") == """
       | The Courier   [**...]   SOME ASSEMBLY REQUIRED
       |
       | The Dragon's Locket played to 80 people. The script has been pruned with an

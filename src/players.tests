@@ -5,18 +5,12 @@ import ./casting
 import ./commands
 import ./game
 import ./play { Play }
+import ./playing { drive_to_cheapest_town, say, summer }
 import ./production { Production }
 import ./prose { letter }
 import ./samples { is_allowed, reports_the_holes, with_bits_cut }
 import ./screens
-import ./season
 import ./tour { Tour }
-
-fn say(edit tour: Tour, line: Str) -> Text {
-  reply = game.respond(edit tour, line) else panic("no reply")
-  for row in reply.text.lines() { expect row.size < 80 }
-  reply.text
-}
 
 // A rough guess at how a play would go down.
 fn promise(play: Play) -> Int {
@@ -62,8 +56,7 @@ fn careful_night(edit tour: Tour) {
 
 // Takes the nearest town and the biggest crowd, never hires, and cuts whatever the hint says.
 fn careless_night(edit tour: Tour) {
-  road = tour.roads().find_min_by(town => town.fuel) else panic("no road")
-  _ = say(edit tour, "go {road + 1}")
+  drive_to_cheapest_town(edit tour)
   :in_town(town) = tour.phase else panic("the bus didn't arrive")
   best = tour.trunk.find_max_by(script => tour.audience(town, script)) else panic("no play")
   var version = with_bits_cut(tour.trunk[best].play, 0)
@@ -73,7 +66,7 @@ fn careless_night(edit tour: Tour) {
 }
 
 fn play_summer(seed: Int, night: fn(edit Tour)) -> Tour {
-  var tour = Tour(season.draw(seed))
+  var tour = summer(seed)
   while tour.phase is :on_the_road {
     nights_done = tour.diary.size
     night(edit tour)
@@ -107,8 +100,7 @@ fn follow_the_hint(edit tour: Tour, script: Int) {
 
 // Narrates and cuts at random, and then types whatever the hint says until the play can be cast.
 fn reckless_night(edit tour: Tour, edit rng: random.Rng) {
-  road = tour.roads().find_min_by(town => town.fuel) else panic("no road")
-  _ = say(edit tour, "go {road + 1}")
+  drive_to_cheapest_town(edit tour)
   script = rng.below(tour.trunk.size)
   for _ in 0..8 {
     verb = prose.pick(edit rng, ["narrate", "narrate", "cut", "restore"])
@@ -188,14 +180,13 @@ test "however I give roles, the hint leads to a show, which is cast as the chart
   set_time_limit(120s)
   var stars = 0, stand_ins = 0
   for seed in 0..20 {
-    var rng = random.new(seed), tour = Tour(season.draw(seed)), given = Map<(Int, Int), Text>()
+    var rng = random.new(seed), tour = summer(seed), given = Map<(Int, Int), Text>()
     while tour.phase is :on_the_road {
       for _ in 0..6 {
         give_at_random(edit tour, edit given, rng.below(tour.trunk.size), edit rng)
       }
 
-      road = tour.roads().find_min_by(town => town.fuel) else panic("no road")
-      _ = say(edit tour, "go {road + 1}")
+      drive_to_cheapest_town(edit tour)
       _ = say(edit tour, "hire")
       script = rng.below(tour.trunk.size)
       _ = say(edit tour, "restore {letter(script)}")
@@ -247,7 +238,7 @@ test "give, cut, narrate, restore and hint end with cast's stand-ins, unless the
   var told = Map<Text, Int>(), untold = 0
   for seed in 0..30 {
     // The same lines are typed in a second tour, which never keeps a gift and so has no stand-ins.
-    var rng = random.new(seed), tour = Tour(season.draw(seed)), plain = Tour(season.draw(seed))
+    var rng = random.new(seed), tour = summer(seed), plain = summer(seed)
     for _ in 0..80 {
       script = rng.below(2)
       line = draw_line(tour, script, edit rng)
@@ -301,7 +292,7 @@ test "whatever is typed, the books balance and the player is never stuck" (
   seed: u8,
   moves: List<Move>,
 ) {
-  var tour = Tour(season.draw(seed))
+  var tour = summer(seed)
   for move in moves {
     before = copy tour
     reply = game.respond(edit tour, typed(tour, move)) else continue
