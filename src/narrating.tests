@@ -1,5 +1,7 @@
-// Narrating in real summers, with the replies that the owner gave as examples.
+// Narrating scenes, and what that does to the casting, the hint and the paper.
 import ./playing { evening_of, say, summer }
+import ./samples { haunting, plain_season }
+import ./tour { Tour }
 
 test "a narrated scene is marked in the script, and can save an actor" {
   var tour = summer(12)
@@ -382,4 +384,24 @@ test "narrating can take away the time for a change" {
       Plot hole: Without 6, nobody knows in 10 that a hymn is planned.
 
     """
+}
+
+test "narrating is free, and lasts until the scene is restored" {
+  var tour = Tour(plain_season(3, 1))
+  expect say(edit tour, "narrate b 1").contains("has 3 of its 3 scenes (1 narrated), and runs 25")
+  expect tour.cash == 120
+  for _ in 0..2 {
+    _ = say(edit tour, "go 1")
+    expect say(edit tour, "perform b").contains("Scene 1 was only narrated.")
+  }
+
+  _ = say(edit tour, each("restore b", "restore b 1"))
+  expect tour.trunk.all(script => script.play == haunting())
+}
+
+test "the help explains narrating" {
+  var tour = Tour(plain_season(2, 10))
+  help = say(edit tour, "help")
+  expect help.contains("  narrate a 3        have the Narrator")
+    and help.contains("takes 3 minutes")
 }

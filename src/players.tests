@@ -5,7 +5,7 @@ import ./casting
 import ./commands
 import ./game
 import ./play { Play }
-import ./playing { drive_to_cheapest_town, say, summer }
+import ./playing { drive_to_cheapest_town, say, stand_ins_in_cast, summer }
 import ./production { Production }
 import ./prose { letter }
 import ./samples { is_allowed, reports_the_holes, with_bits_cut }
@@ -125,12 +125,6 @@ test "however I narrate, the hint is never refused, and leads to a show that kee
   expect narrated >= 50
 }
 
-// Returns what `cast` says of the play's stand-ins, which is nothing if it can't be cast.
-fn stand_ins_in_cast(edit tour: Tour, script: Int) -> Text {
-  chart = say(edit tour, "cast {letter(script)}")
-  chart.cut_text("Every role is cast, with time to change.\n").1 else ""
-}
-
 // Gives a role at random, and notes it in the player's own record, by play and role.
 fn give_at_random(
   edit tour: Tour,
@@ -204,62 +198,6 @@ test "however I give roles, the hint leads to a show, which is cast as the chart
   }
 
   expect stars >= 200 and stand_ins >= 30
-}
-
-// Returns a line about this play or the company, which may well be refused. Roles go to just two
-// actors, so that they often clash.
-fn draw_line(tour: Tour, script: Int, edit rng: random.Rng) -> Text {
-  name = letter(script)
-  actor = prose.pick(edit rng, tour.actors().first_items(2)).name
-  role = prose.pick(edit rng, tour.trunk[script].play.roles).name
-  scene = rng.between(1, 13)
-  if rng.chance(0.05) {
-    return if rng.chance(0.5) { "fire {actor}" } else { "give {name}" }
-  }
-
-  if rng.chance(0.3) {
-    return "give {name} {actor} {if rng.chance(0.9) { role } else { "Yorick" }}"
-  }
-
-  prose.pick<Text>(edit rng, [
-    "cut {name} {scene}",
-    "narrate {name} {scene}",
-    "restore {name} {scene}",
-    "restore {name}",
-    "hint {name}",
-    "read {name}",
-    prose.pick(edit rng, ["look", "plays", "company"]),
-  ])
-}
-
-test "give, cut, narrate, restore and hint end with cast's stand-ins, unless they're refused" {
-  set_time_limit(120s)
-  telling: List<Text> = ["give", "cut", "narrate", "restore", "hint"]
-  var told = Map<Text, Int>(), untold = 0
-  for seed in 0..30 {
-    // The same lines are typed in a second tour, which never keeps a gift and so has no stand-ins.
-    var rng = random.new(seed), tour = summer(seed), plain = summer(seed)
-    for _ in 0..80 {
-      script = rng.below(2)
-      line = draw_line(tour, script, edit rng)
-      bare = say(edit plain, line)
-      _ = say(edit plain, "give {letter(script)}")
-      expect not bare.contains("don't all fit")
-
-      reply = say(edit tour, line)
-      notice = stand_ins_in_cast(edit tour, script)
-      verb = line.cut(' ').0
-      if telling.has(verb) and not bare.contains("nothing was changed") {
-        expect reply == "{bare}{notice}"
-        if not notice.is_empty() { told.increment(verb) }
-      } else {
-        expect reply == bare
-        if not notice.is_empty() { untold += 1 }
-      }
-    }
-  }
-
-  expect telling.all(verb => (told.get(verb) else 0) >= 20) and untold >= 50
 }
 
 type Small = u8 where it <= 13

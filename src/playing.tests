@@ -1,5 +1,6 @@
 // Helpers for the tests that play the game by typing its commands.
 import ./game
+import ./prose { letter }
 import ./season
 import ./tour { Tour }
 
@@ -25,4 +26,10 @@ pub fn evening_of(edit tour: Tour, play: Str) -> Text {
 pub fn drive_to_cheapest_town(edit tour: Tour) {
   road = tour.roads().find_min_by(town => town.fuel) else panic("no road")
   _ = say(edit tour, "go {road + 1}")
+}
+
+// Returns what `cast` says of the play's stand-ins, which is nothing if it can't be cast.
+pub fn stand_ins_in_cast(edit tour: Tour, script: Int) -> Text {
+  chart = say(edit tour, "cast {letter(script)}")
+  chart.cut_text("Every role is cast, with time to change.\n").1 else ""
 }
