@@ -32,14 +32,14 @@ test "the advice gets any new play on stage, with any company" (seed: u8, genre:
   }
 }
 
-test "two short scenes go before one long one" {
+test "the advice is to cut two short scenes sooner than one long one" {
   // Scenes 2 and 3 are the only ones for the Maid, and scene 1 is the only one for the King.
   scenes = [scene([0], 20), scene([1], 3), scene([1], 3)]
   play = Play("Lear", :tragedy, [role("King", 30), role("Maid", 30)], scenes)
   expect shortest_cuts(play, 1) == [1, 2]
 }
 
-test "but not if, with their blackouts, they'd take more off the running time" {
+test "the advice is to cut one long scene if two short ones, with their blackouts, lose more time" {
   // The Maid's two scenes run for 8 minutes with the blackout between them, and the King's for 7.
   scenes = [scene([0], 7), scene([1], 3), scene([1], 3)]
   play = Play("Lear", :tragedy, [role("King", 30), role("Maid", 30)], scenes)
@@ -76,7 +76,7 @@ test "no other cuts of a small play would lose fewer minutes, or as many in fewe
   }
 }
 
-test "nor would any other cuts of a generated play" {
+test "no other cuts of a generated play would lose fewer minutes, or as many in fewer scenes" {
   var rng = random.new(2)
   var play = playwright.write(edit rng, each(Genre.all))
   if each(false, true) { play = with_narration(play, [2, 4, play.scenes.size - 1]) }

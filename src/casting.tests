@@ -33,7 +33,7 @@ test "a role goes to the actor it was given to, however much skill that costs" {
   expect cast(play, actors, Map.of_pairs([(0, "Bo")]))?.actor_of == [1, none]
 }
 
-test "and however much doubling" {
+test "a role goes to the actor it was given to, however much doubling that costs" {
   play = Play(
     "Twelve",
     :comedy,
@@ -139,7 +139,7 @@ test "the search agrees with trying every casting on the night" {
   }
 }
 
-test "it also agrees when the Narrator is a sixth role" {
+test "the search agrees with trying every casting when the Narrator is a sixth role" {
   set_time_limit(120s)
   for seed in 0..150 {
     var rng = random.new(seed)
@@ -148,7 +148,7 @@ test "it also agrees when the Narrator is a sixth role" {
   }
 }
 
-test "and when roles are given, even ones that clash, are cut or have lost their actor" {
+test "the search agrees with trying every casting when gifts clash, are cut or lose their actor" {
   set_time_limit(120s)
   for seed in 0..150 {
     var rng = random.new(seed), gifts: Gifts = Map()
@@ -190,7 +190,7 @@ test "a play with as many roles as are allowed can be cast" {
   expect fewest_actors(play) == 2 and cast(play, average_actors(2)) is not none
 }
 
-test "and so can one with the Narrator as well" {
+test "a play with as many roles as are allowed can be cast with the Narrator as well" {
   roles = List.filled(12, role("Guest", 3))
   whole = Play("Thirteen", :comedy, roles, List.filled_by(13, at => scene([at % 12], 5)))
   made = cast(with_narration(whole, [12]), average_actors(2)) else panic("two can take turns")

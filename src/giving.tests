@@ -285,7 +285,7 @@ test "giving and taking back leave the other plays alone" {
     """
 }
 
-test "a wrong play is refused first, then a wrong name, and then a wrong role" {
+test "give is refused for a wrong play first, then a wrong name, and then a wrong role" {
   var tour = summer(7, ["fire Ines"])
   expect say(edit tour, "give") == "Type it like this: give a Ada Jasper\n"
   expect say(edit tour, "give b Otto") == "Type it like this: give a Ada Jasper\n"

@@ -32,7 +32,7 @@ test "a company that never performs doesn't get far" with scenarios {
   })
 }
 
-test "the first night in the README" with scenarios {
+test "the first night in the README can be played as it's shown" with scenarios {
   with_game(() => {
     moves = "go 1\nread a\ncast a\nhint a\ncut a 5\nperform a\n"
     output = run_command("--seed 12", input: moves).stdout
