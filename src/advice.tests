@@ -110,6 +110,21 @@ fn with_only(play: Play, roles: [Size]) -> Play {
   Play(play.title, play.genre, play.roles[..play.narrator()], scenes)
 }
 
+// Returns the first time that an actor with just these two roles goes off as the first, next comes
+// on as the second, and hasn't the time to dress.
+fn first_rushed(play: Play, from: Size, to: Size) -> RushedChange? {
+  theirs = play.kept_scenes().filter(at => play.has_on_stage(from, at) or play.has_on_stage(to, at))
+  for at in 1..theirs.size {
+    (exit, entrance) = (theirs[at - 1], theirs[at])
+    is_change = play.has_on_stage(from, exit) and play.has_on_stage(to, entrance)
+    if is_change and play.minutes_between(exit, entrance) < play.roles[to].dressing {
+      return RushedChange { from, to, exit, entrance }
+    }
+  }
+
+  none
+}
+
 test "the roles that are blamed really can't be covered, and each of them is to blame" {
   is_narrated = each(false, true)
   for seed in 0..300 {
@@ -127,12 +142,7 @@ test "the roles that are blamed really can't be covered, and each of them is to 
             expect casting.can_cast(with_only(play, roles.filter(at => at != spared)), count)
           }
 
-          for change in rushed {
-            expect play.has_on_stage(change.from, change.exit)
-            expect play.has_on_stage(change.to, change.entrance)
-            expect play.minutes_between(change.exit, change.entrance)
-              < play.roles[change.to].dressing
-          }
+          for change in rushed { expect first_rushed(play, change.from, change.to) == change }
         }
       }
     }
