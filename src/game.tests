@@ -1,5 +1,5 @@
-// Commands, cuts and refusals, typed in a small made-up summer.
-import ./playing { say }
+// Casting, cutting, hints and refusals, as the player types them and reads the replies.
+import ./playing { evening_of, say, summer }
 import ./samples { plain_season, whodunit }
 
 test "the cast list shows who doubles, and then why a cut has spoiled it" {
@@ -125,4 +125,80 @@ test "a line that's refused says why, and changes nothing" {
   var tour = Tour(plain_season(2, 10))
   expect respond(edit tour, line) == Reply { text: "{reply}\n" }
   expect tour == Tour(plain_season(2, 10))
+}
+
+test "of two castings that are tied, the same one is always shown and performed" {
+  var tour = summer(12, ["go 1"])
+  expect say(edit tour, "cut a 5") == """
+    The Dragon's Locket has 10 of its 11 scenes, and runs 93 minutes. It needs 6
+    actors, and you have 6.
+      Plot hole: Without 5, nobody knows in 10 that an heir is missing.
+
+    """
+
+  expect say(edit tour, "cast a") == """
+    Role         Style    Dress  Actor   1  2  3  4  6  7  8  9 10 11
+    Jasper       comic       6m  Lola    .  .  .  #  #  #  .  .  .  #
+    Mirabel      serious     2m  Edith   .  .  .  #  .  .  .  #  .  .
+    Sir Malvo    comic      10m  Otto    #  .  .  .  .  .  #  #  .  #
+    Aunt Agatha  comic       1m  Dev     #  .  #  #  .  .  .  .  .  .
+    The Dragon   serious    15m  Milo    .  .  .  .  #  .  .  .  .  #
+    The Knight   serious    15m  Ines    .  .  #  .  .  #  .  .  .  #
+    The Squire   comic       2m  Edith   .  .  #  .  .  #  .  .  .  .
+    The Beggar   serious     2m  Edith   .  .  .  .  .  .  #  .  #  .
+    The Nurse    serious     4m  Dev     .  .  .  .  .  .  .  .  #  .
+    Time         serious     8m  Milo    .  #  .  .  .  .  .  .  .  .
+    (minutes)                           10  8  7  6  8  8  5  7  8  8
+
+    Every role is cast, with time to change.
+
+    """
+
+  expect evening_of(edit tour, "a") == """
+      | The Courier   [****.]   A SMALL COMPANY, A LARGE EVENING
+      |
+      | The Dragon's Locket played to 80 people. We missed a scene or two. The
+      | acting was superb. Edith appeared as Mirabel, the Squire and the Beggar,
+      | and should lie down.
+      | Plot hole: In scene 10, it seems that an heir is missing. Since when?
+
+    Tickets $240, less refunds $30, plus $70 in the hat: you take $280.
+    You pay $128 in wages.
+    Edith is worn out, and will leave after one more night.
+
+    """
+
+  expect say(edit tour, "company") == """
+    Actor  Comic  Serious  Wage  Roles
+    Otto   ****   ***       $19      1  has never read to the end of a play
+    Dev    ***    ***       $20      2  knows everyone else's lines
+    Milo   *      *****     $20      2  owns a sword, nobody knows why
+    Edith  ****   ****      $23      3  LEAVES after night 2
+    Lola   *****  **        $23      1  does all accents as Welsh
+    Ines   ***    *****     $23      1  sleeps in the wig basket
+
+    """
+}
+
+test "the hint gives up on a company of one while the only solo scene is cut" {
+  var tour = summer(12, ["fire Otto", "fire Dev", "fire Milo", "fire Edith", "fire Lola"])
+  expect say(edit tour, "cut a 2") == """
+    The Dragon's Locket has 10 of its 11 scenes, and runs 88 minutes. It needs 7
+    actors, and you have 1.
+
+    """
+
+  expect say(edit tour, "hint a") == "No more cutting will help. Start afresh with: restore a\n"
+  expect say(edit tour, "restore a") == """
+    The Dragon's Locket has 11 of its 11 scenes, and runs 98 minutes. It needs 7
+    actors, and you have 1.
+
+    """
+
+  expect say(edit tour, "hint a") == """
+    The stage manager, who has a stopwatch but has never followed the plot,
+    suggests:
+    cut a 1 3 4 5 6 7 8 9 10 11
+
+    """
 }

@@ -21,7 +21,35 @@ test "a seed repeats a summer, and the input may end at any point" with scenario
     expect run_command("--seed 5", input: "\r\nGO 1\r\n") == first
     expect run_command("--seed 6", input: "go 1") != first
     expect run_command("").stdout.contains("summer no.")
-    expect run_command("--seed june").exit_code == 2
+  })
+}
+
+test "a seed that isn't a number is refused before the game starts" with scenarios {
+  with_game(() => {
+    refused = run_command("--seed june")
+    expect refused.exit_code == 2 and refused.stdout == "" and refused.stderr.contains("integer")
+  })
+}
+
+test "a blank line gets no reply, and nothing after quit is read" with scenarios {
+  with_game(() => {
+    played = run_command("--seed 3", input: "\nhelp me\nDance\nquit now\nquit\nlook\n")
+    welcome = run_command("--seed 3").stdout
+    replies = [
+      screens.help(),
+      "That isn't a command. Type help to see them.\n",
+      "Type it like this: quit\n",
+      "You hand in the keys of the bus, with $120 in the box.\n",
+    ]
+
+    expect played.exit_code == 0 and played.stdout == "{welcome}\n{replies.join("\n")}"
+  })
+}
+
+test "the tour's last screen is the last thing printed" with scenarios {
+  with_game(() => {
+    stranded = run_command("--seed 12", input: "go 1\nskip\nlook\n")
+    expect stranded.exit_code == 0 and stranded == run_command("--seed 12", input: "go 1\nskip\n")
   })
 }
 

@@ -132,3 +132,51 @@ test "a tour that ends early says why" {
   _ = tour.skip()
   expect look(tour).contains(story)
 }
+
+test "the help lists every command, and then the rules" {
+  expect help() == """
+      look               see where you are, and what you can do
+      go 2               drive to a town
+      company            see who is on the bus
+      hire               take on the actor who is waiting in this town
+      fire Ada           put an actor off the bus
+      plays              list the plays in the trunk
+      read a             see a play's scenes, and which rely on which
+      cast a             see who would play whom, or why it can't be done
+      give a Ada Jasper  give an actor a role (give a alone takes them all back)
+      cut a 3 7          cut scenes, until you restore them
+      narrate a 3        have the Narrator tell scenes, even ones that were cut
+      restore a 3        have scenes acted again, or all of them if you name none
+      hint a             ask the stage manager which scenes to cut
+      perform a          raise the curtain
+      skip               leave the theater dark tonight (wages are still due)
+      help               see this again
+      quit               abandon the tour
+
+    An actor can play several roles, if they never meet and there's time to dress
+    for each. The time is the scenes in between, and 2 minutes for every blackout.
+    So a cut can remove a role, but it can also take away somebody's time to
+    change.
+
+    The game chooses the casting, around any roles that you give. Type a role in
+    full, as the cast chart names it, and a * there marks its actor. It's free, and
+    lasts until you give the role again, take the play's roles back or lose the
+    actor. If they can't all be played as you gave them, as many as possible are.
+
+    Critics like a whole script, an ending, and actors who suit their roles. If you
+    cut a scene that a remaining one needs, they'll find the plot hole. Holes bring
+    refunds too, as does a show of under an hour.
+
+    A narrated scene takes 3 minutes, and only the Narrator is on stage: one more
+    role for somebody to play. It still tells its part of the plot, even the
+    ending, and still needs the scenes that set it up. But it loses its appeal, and
+    every critic marks it down. At least one scene has to be acted, and two
+    narrated scenes can't follow each other.
+
+    Crowds come for fame and for a genre that they like, and less for a play that
+    you've shown before. Four stars or five add to your fame, and fill the hat.
+    Whoever has played the most roles is the next to leave. Your score is your
+    cash, plus 20 for each point of fame.
+
+    """
+}
