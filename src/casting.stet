@@ -1,6 +1,7 @@
 // The search for a casting. It only proposes one, and the production module has the last word.
 part proofs/casting
 
+import ./gifts { Gifts }
 import ./play { Play }
 import ./production {
   Actor, Production, cannot_be_cast, clashes, find_clash, is_casting, is_on_stage, max_skill,
@@ -12,10 +13,6 @@ type Roles = Int
 // What a pair of roles for one actor costs a casting, in minutes on stage times skill. Without it
 // the best actor would be given every role that fits, while the others sat on the bus.
 const doubling_cost = 25
-
-// The roles that the player has given out, each with its actor's name. A name that's no longer on
-// the bus matches nobody, which leaves the role open.
-pub type Gifts = Map<Size, Text>
 
 // What a casting gains for each role that goes to the actor it was given to. It's more than skill
 // and doubling can put between two castings, so a gift only gives way to the rules or to other
@@ -147,7 +144,7 @@ fn merits(play: Play, roles: [Size], rivals: [Roles], actor: Actor, gifts: Gifts
 
     invariant every set, members in in_play { members == members_of(roles[..at], set) }
 
-    bonus = if gifts.get(role) == actor.name { gift_bonus(play, roles) } else { 0 }
+    bonus = if gifts.is_given_to(role, actor) { gift_bonus(play, roles) } else { 0 }
     worth = bonus + play.minutes_on_stage(role) * actor.skill(play.roles[role].style)
     for set in 0..merit.size {
       invariant merit.size == (1 << at) + set and in_play.size == merit.size
@@ -189,7 +186,7 @@ fn add_actor(covers: [Cover?], merit_of: [Int?]) -> List<Cover?> {
 
 // Of the castings that keep the most gifts, returns the one that best suits the actors' skills, or
 // none if the play can't be cast at all.
-pub fn cast(play: Play, actors: [Actor], gifts: Gifts = Map()) -> Production? {
+pub fn cast(play: Play, actors: [Actor], gifts: Gifts = Gifts()) -> Production? {
   claim if result is some(made) { made.play == play and made.actors == actors }
   claim if result is none { cannot_be_cast(play, actors.size) }
 

@@ -2,8 +2,8 @@ import random
 import ./play { Genre, Role }
 import ./playwright
 import ./samples {
-  as_played, average_actors, haunting, partly_narrated, role, scene, small_play, with_bits_cut,
-  with_cuts, with_narration,
+  as_played, average_actors, gifts_of, haunting, partly_narrated, role, scene, small_play,
+  with_bits_cut, with_cuts, with_narration,
 }
 
 test "a role is doubled when it has to be, and a cut can undo that or help" {
@@ -30,7 +30,7 @@ test "a role goes to the actor it was given to, however much skill that costs" {
   scenes = List.filled(40, scene([0], 60))
   play = Play("Marathon", :tragedy, [role("King", 1)], scenes)
   actors = [Actor { name: "Ada", comic: 1, serious: 5 }, Actor { name: "Bo", comic: 5, serious: 1 }]
-  expect cast(play, actors, Map.of_pairs([(0, "Bo")]))?.actor_of == [1, none]
+  expect cast(play, actors, gifts_of([(0, "Bo")]))?.actor_of == [1, none]
 }
 
 test "a role goes to the actor it was given to, however much doubling that costs" {
@@ -40,13 +40,13 @@ test "a role goes to the actor it was given to, however much doubling that costs
     List.filled(12, role("Guest", 1)),
     List.filled_by(12, at => scene([at], 1)),
   )
-  gifts: Gifts = Map.of(List.filled_by(12, at => Size(at)), at => (at, "Actor 2"))
+  gifts = gifts_of(List.filled_by(12, at => (Size(at), Text("Actor 2"))))
   expect cast(play, average_actors(6), gifts)?.actor_of.count(actor => actor == 1) == 12
 }
 
 test "a gift gives way if it leaves the other roles with no casting" {
   // Two actors can only do it if the Ghost is also the Knight.
-  gifts: Gifts = Map.of_pairs([(0, "Actor 1"), (1, "Actor 2"), (2, "Actor 2")])
+  gifts = gifts_of([(0, "Actor 1"), (1, "Actor 2"), (2, "Actor 2")])
   expect cast(haunting(), average_actors(2), gifts)?.actor_of == [0, 1, 0, none]
 }
 
@@ -86,9 +86,12 @@ fn model_merit(play: Play, actors: [Actor], actor_of: [Int]) -> Int {
   merit
 }
 
+// The model keeps its own record of who was given each role, by name.
+type Given = Map<Size, Text>
+
 // The given roles that are on stage with their actors count first, and then the merit.
-fn model_rank(play: Play, actors: [Actor], gifts: Gifts, actor_of: [Int]) -> (Int, Int) {
-  kept = gifts.count((role, name) => {
+fn model_rank(play: Play, actors: [Actor], given: Given, actor_of: [Int]) -> (Int, Int) {
+  kept = given.count((role, name) => {
     as_played(play).any(scene => scene.roles.has(role)) and actors[actor_of[role]].name == name
   })
 
@@ -100,8 +103,9 @@ fn check_against_every_casting(
   play: Play,
   role_count: Size,
   edit rng: random.Rng,
-  gifts: Gifts = Map(),
+  given: Given = Map(),
 ) {
+  gifts = gifts_of(given.map((at, name) => (at, name)))
   var actors = List<Actor>()
   for count in 1..=4 {
     actors.push(Actor {
@@ -125,8 +129,8 @@ fn check_against_every_casting(
     // The model ignores cut roles.
     chosen = made.actor_of[..role_count].map(actor => Int(actor else 0))
     expect working.has(chosen)
-    best = working.map(casting => model_rank(play, actors, gifts, casting)).max()
-    expect best == model_rank(play, actors, gifts, chosen)
+    best = working.map(casting => model_rank(play, actors, given, casting)).max()
+    expect best == model_rank(play, actors, given, chosen)
   }
 }
 
@@ -151,10 +155,10 @@ test "the search agrees with trying every casting when the Narrator is a sixth r
 test "the search agrees with trying every casting when gifts clash, are cut or lose their actor" {
   set_time_limit(120s)
   for seed in 0..150 {
-    var rng = random.new(seed), gifts: Gifts = Map()
+    var rng = random.new(seed), given: Given = Map()
     play = partly_narrated(small_play(edit rng), edit rng)
-    for _ in 0..rng.between(1, 8) { gifts[rng.below(6)] = "Actor {rng.between(1, 4)}" }
-    check_against_every_casting(play, 6, edit rng, gifts)
+    for _ in 0..rng.between(1, 8) { given[rng.below(6)] = "Actor {rng.between(1, 4)}" }
+    check_against_every_casting(play, 6, edit rng, given)
   }
 }
 

@@ -14,7 +14,7 @@ fn stand_ins(tour: Tour, script: Int) -> Text {
   chosen = tour.script(script)
   if chosen.gifts.is_empty() { return "" }  // This saves searching for a casting.
   show = tour.casting_of(chosen) else return ""
-  playbill.stand_ins(show, chosen.gifts)
+  playbill.stand_in_sentence(chosen.gifts.stand_ins(show))
 }
 
 fn revise(edit tour: Tour, script: Int, scenes: [Int], staging: Staging) -> Text {
@@ -93,8 +93,8 @@ fn obey(edit tour: Tour, command: Command) -> Text {
       playbill.cast_list(chosen.play, tour.casting_of(chosen), chosen.gifts, tour.company.size)
     }
     :give(script, actor_typed, role_typed) => {
-      (actor, role) = tour.give(script, actor_typed, role_typed)
-      "{actor} has been given {role}.\n{stand_ins(tour, script)}"
+      gift = tour.give(script, actor_typed, role_typed)
+      "{gift.actor} has been given {gift.role}.\n{stand_ins(tour, script)}"
     }
     :take_back(script) => {
       tour.take_back_roles(script)
@@ -112,7 +112,7 @@ fn obey(edit tour: Tour, command: Command) -> Text {
     :perform(script) => {
       night = tour.perform(script)
       show = night.show else panic("a performance has a show")
-      notice = playbill.stand_ins(show.production, tour.script(script).gifts)
+      notice = playbill.stand_in_sentence(tour.script(script).gifts.stand_ins(show.production))
       "{notice}{if notice.is_empty() { "" } else { "\n" }}{screens.evening(tour, night)}"
     }
     :skip => {

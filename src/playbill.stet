@@ -1,7 +1,8 @@
 // What the player is told about a play: its script, its casting, and what stands in the way.
 import unicode
 import ./advice { RushedChange }
-import ./casting { Gifts }
+import ./casting
+import ./gifts { Gifts, StandIn }
 import ./play { Play }
 import ./production { Production }
 import ./prose { capitalized, letter, listed, numbers, paragraph, scenes_named }
@@ -76,7 +77,7 @@ fn chart(play: Play, show: Production?, gifts: Gifts) -> Text {
     if play.minutes_on_stage(at) == 0 { continue }
     actor = if show is some(made) and made.actor_of[at] is some(who) {
       name = made.actors[who].name
-      if gifts.get(at) == name { "{name}*" } else { name }
+      if gifts.is_given_to(at, made.actors[who]) { "{name}*" } else { name }
     } else {
       Text("")
     }
@@ -129,19 +130,10 @@ pub fn obstacle(play: Play, actor_count: Size) -> Text {
   }
 }
 
-// Names each role that isn't played by the actor it was given to, though they're on the bus. It's
-// empty if there's none.
-pub fn stand_ins(show: Production, gifts: Gifts) -> Text {
-  var swaps = List<Text>()
-  for at, role in show.play.roles {
-    wanted = gifts.get(at) else continue
-    name = show.actors[show.actor_of[at] else continue].name
-    if name != wanted and show.actors.any(actor => actor.name == wanted) {
-      swaps.push("{name} plays {role.name} instead of {wanted}")
-    }
-  }
-
-  if swaps.is_empty() { return "" }
+// It's empty if nobody stands in.
+pub fn stand_in_sentence(stand_ins: [StandIn]) -> Text {
+  if stand_ins.is_empty() { return "" }
+  swaps = stand_ins.map(swap => "{swap.actor} plays {swap.role} instead of {swap.instead_of}")
   paragraph("The roles that you gave don't all fit together, so {listed(swaps)}.")
 }
 
@@ -149,7 +141,8 @@ pub fn stand_ins(show: Production, gifts: Gifts) -> Text {
 pub fn cast_list(play: Play, show: Production?, gifts: Gifts, actor_count: Size) -> Text {
   verdict = match show {
     none => obstacle(play, actor_count)
-    some(made) => "Every role is cast, with time to change.\n{stand_ins(made, gifts)}"
+    some(made) =>
+      "Every role is cast, with time to change.\n{stand_in_sentence(gifts.stand_ins(made))}"
   }
 
   "{chart(play, show, gifts)}\n{verdict}"

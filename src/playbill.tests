@@ -2,11 +2,11 @@ import random
 import ./play { Genre }
 import ./playwright
 import ./samples {
-  as_played, average_actors, haunting, partly_narrated, role, scene, small_play, whodunit,
+  as_played, average_actors, gifts_of, haunting, partly_narrated, role, scene, small_play, whodunit,
   with_cuts, with_narration,
 }
 
-fn cast_list_for(play: Play, actor_count: Size, gifts: Gifts = Map()) -> Text {
+fn cast_list_for(play: Play, actor_count: Size, gifts: Gifts = Gifts()) -> Text {
   cast_list(play, casting.cast(play, average_actors(actor_count), gifts), gifts, actor_count)
 }
 
@@ -155,7 +155,7 @@ test "each rushed change is the first that an actor with just those two roles wo
 }
 
 test "the cast list stars a given role, and not its actor's other ones" {
-  expect cast_list_for(haunting(), 2, Map.of_pairs([(2, "Actor 2")])) == """
+  expect cast_list_for(haunting(), 2, gifts_of([(2, "Actor 2")])) == """
     Role       Style    Dress  Actor      1  2  3
     Ghost      serious     5m  Actor 2    #  .  .
     Maid       serious     1m  Actor 1    #  #  #
@@ -168,16 +168,15 @@ test "the cast list stars a given role, and not its actor's other ones" {
 }
 
 test "a gift doesn't show if its actor has left, or if the play can't be cast" {
-  expect cast_list_for(haunting(), 2, Map.of_pairs([(2, "Zed")])) == cast_list_for(haunting(), 2)
-  expect cast_list_for(haunting(), 1, Map.of_pairs([(2, "Actor 1")]))
-    == cast_list_for(haunting(), 1)
+  expect cast_list_for(haunting(), 2, gifts_of([(2, "Zed")])) == cast_list_for(haunting(), 2)
+  expect cast_list_for(haunting(), 1, gifts_of([(2, "Actor 1")])) == cast_list_for(haunting(), 1)
 }
 
 test "the cast list names each stand-in, and doesn't star them" {
   play = Play("Three", :comedy, ["Tom", "Dick", "Harry"].map(name => role(name, 1)), [
     scene([0, 1, 2], 5),
   ])
-  gifts: Gifts = Map.of_pairs([(2, "Actor 1"), (1, "Actor 1"), (0, "Actor 1")])
+  gifts = gifts_of([(2, "Actor 1"), (1, "Actor 1"), (0, "Actor 1")])
   expect cast_list_for(play, 3, gifts) == """
     Role       Style    Dress  Actor      1
     Tom        serious     1m  Actor 3    #

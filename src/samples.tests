@@ -1,5 +1,6 @@
 // Small plays for the tests of several modules.
 import random
+import ./gifts { Gifts }
 import ./play { Minutes, Play, Role, Scene }
 import ./production { Actor }
 import ./season { Member, Season, Town }
@@ -88,6 +89,13 @@ pub fn is_allowed(play: Play) -> Bool {
 
 pub fn average_actors(count: Size) -> List<Actor> {
   List.filled_by(count, at => Actor { name: "Actor {at + 1}", comic: 3, serious: 3 })
+}
+
+// Each pair is a role and the name of the actor who is given it.
+pub fn gifts_of(pairs: [(Size, Text)]) -> Gifts {
+  var gifts = Gifts()
+  for (at, name) in pairs { gifts.give(at, name) }
+  gifts
 }
 
 pub fn town(fuel: Size) -> Town {

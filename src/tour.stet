@@ -1,5 +1,6 @@
 // The state of a tour, and the moves that the player can make.
-import ./casting { Gifts }
+import ./casting
+import ./gifts { Gifts }
 import ./play { Flaw, Play, Staging, is_fit_to_show, is_revision }
 import ./production { Actor, Production, cannot_be_cast }
 import ./review { Review, Takings }
@@ -41,7 +42,7 @@ pub type Refusal =
   | cannot_cast(script: Size)
   | cannot_afford(price: Size)
 
-pub data Script { play: Play, showings: Size = 0, gifts: Gifts = Map() }
+pub data Script { play: Play, showings: Size = 0, gifts: Gifts = Gifts() }
 
 pub data Show { production: Production, audience: Size, review: Review, takings: Takings }
 
@@ -238,8 +239,10 @@ pub fn Tour.set_staging(edit self, script: Int, scenes: [Int], staging: Staging)
   @trunk[script].play = play
 }
 
-// Returns the actor's name and the role's, as the game spells them.
-pub fn Tour.give(edit self, script: Int, actor_name: Str, role_name: Str) -> (Text, Text) {
+// The names of an actor and a role, as the game spells them.
+pub data Gift { actor: Text, role: Text }
+
+pub fn Tour.give(edit self, script: Int, actor_name: Str, role_name: Str) -> Gift {
   claim if fails { identical(self, old self) }
   claim if succeeds { only_recasts(old @trunk, @trunk, script) }
 
@@ -255,13 +258,17 @@ pub fn Tour.give(edit self, script: Int, actor_name: Str, role_name: Str) -> (Te
 
   // The role that was named now belongs to the actor who was named, and no other role has moved.
   claim if succeeds {
-    result.0.equals_no_case_ascii(actor_name)
-      and result.1.equals_no_case_ascii(role_name)
-      and @company.any(member => member.actor.name == result.0)
+    result.actor.equals_no_case_ascii(actor_name)
+      and result.role.equals_no_case_ascii(role_name)
+      and @company.any(member => member.actor.name == result.actor)
       and any at, role in @trunk[script].play.roles {
-        role.name == result.1 and @trunk[script].gifts.get(at) == result.0 and every other: Size {
-          other == at or @trunk[script].gifts.get(other) == (old @trunk)[script].gifts.get(other)
-        }
+        role.name == result.role
+          and @trunk[script].gifts.recipient(at) == result.actor
+          and every other: Size {
+            other == at
+              or @trunk[script].gifts.recipient(other)
+                == (old @trunk)[script].gifts.recipient(other)
+          }
       }
   }
 
@@ -270,8 +277,8 @@ pub fn Tour.give(edit self, script: Int, actor_name: Str, role_name: Str) -> (Te
   actor = @company[@find_member(actor_name)].actor
   found = roles.find_where(role => role.name.equals_no_case_ascii(role_name))
   at = found else fail Refusal.no_such_role
-  @trunk[script].gifts[at] = actor.name
-  (actor.name, roles[at].name)
+  @trunk[script].gifts.give(at, actor.name)
+  Gift { actor: actor.name, role: roles[at].name }
 }
 
 pub fn Tour.take_back_roles(edit self, script: Int) {
@@ -285,7 +292,7 @@ pub fn Tour.take_back_roles(edit self, script: Int) {
 
   @refuse_if_over()
   _ = @script(script)
-  @trunk[script].gifts.clear()
+  @trunk[script].gifts = Gifts()
 }
 
 pub fn Tour.perform(edit self, script: Int) -> Night {

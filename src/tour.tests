@@ -211,7 +211,8 @@ fn maid_tonight(edit tour: Tour, script: Int) -> Text {
 
 test "a given role stays with its actor from night to night, in that play alone" {
   var tour = Tour(plain_season(2, 10))
-  expect tour.give(0, "ACTOR 1", "maid") == ("Actor 1", "Maid") and tour.cash == 120
+  expect tour.give(0, "ACTOR 1", "maid") == Gift { actor: "Actor 1", role: "Maid" }
+  expect tour.cash == 120
   expect maid_tonight(edit tour, 0) == "Actor 1"
   expect tour.company.map(member => Int(member.roles_played)) == [1, 2]
   expect maid_tonight(edit tour, 1) == "Actor 2"
