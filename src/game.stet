@@ -8,18 +8,22 @@ import ./tour { Script, Tour, keeps_the_cuts, keeps_the_gifts, only_recasts, rev
 
 pub data Reply { text: Text, is_last: Bool = false }
 
-// Returns what `cast` would now say of this play's stand-ins. It's empty if there's none, or if the
-// play can't be cast.
-fn stand_ins(tour: Tour, script: Int) -> Text {
-  chosen = tour.script(script)
-  if chosen.gifts.is_empty() { return "" }  // This saves searching for a casting.
-  show = tour.casting_of(chosen) else return ""
-  playbill.stand_in_sentence(chosen.gifts.stand_ins(show))
+// Returns the sentence on stand-ins that ends the reply to this command, once it has been obeyed.
+// Most replies have none. `cast` and `perform` have the sentence in their own screens.
+fn stand_in_warning(tour: Tour, command: Command) -> Text {
+  match command {
+    :give(script, _, _)
+      | :cut(script, _)
+      | :narrate(script, _)
+      | :restore(script, _)
+      | :hint(script) => playbill.stand_in_sentence(tour.stand_ins_for(tour.script(script)))
+    else => ""
+  }
 }
 
 fn revise(edit tour: Tour, script: Int, scenes: [Int], staging: Staging) -> Text {
   tour.set_staging(script, scenes, staging)
-  playbill.summary(tour.script(script).play, tour.company.size) + stand_ins(tour, script)
+  playbill.summary(tour.script(script).play, tour.company.size)
 }
 
 // Only `cut`, `narrate` and `restore` change how a scene is staged, and only if they name it.
@@ -69,7 +73,7 @@ fn obey(edit tour: Tour, command: Command) -> Text {
     identical(tour, old tour)
   }
 
-  match command {
+  reply: Text = match command {
     :look => screens.look(tour)
     :company => screens.company(tour)
     :help => screens.help()
@@ -94,14 +98,13 @@ fn obey(edit tour: Tour, command: Command) -> Text {
     }
     :give(script, actor_typed, role_typed) => {
       gift = tour.give(script, actor_typed, role_typed)
-      "{gift.actor} has been given {gift.role}.\n{stand_ins(tour, script)}"
+      "{gift.actor} has been given {gift.role}.\n"
     }
     :take_back(script) => {
       tour.take_back_roles(script)
       "Every role is open again.\n"
     }
-    :hint(script) =>
-      playbill.hint(tour.script(script).play, script, tour.company.size) + stand_ins(tour, script)
+    :hint(script) => playbill.hint(tour.script(script).play, script, tour.company.size)
     :cut(script, scenes) => revise(edit tour, script, scenes, :cut)
     :narrate(script, scenes) => revise(edit tour, script, scenes, :narrated)
     :restore(script, []) => {
@@ -111,15 +114,15 @@ fn obey(edit tour: Tour, command: Command) -> Text {
     :restore(script, scenes) => revise(edit tour, script, scenes, :acted)
     :perform(script) => {
       night = tour.perform(script)
-      show = night.show else panic("a performance has a show")
-      notice = playbill.stand_in_sentence(tour.script(script).gifts.stand_ins(show.production))
-      "{notice}{if notice.is_empty() { "" } else { "\n" }}{screens.evening(tour, night)}"
+      screens.evening(tour, night)
     }
     :skip => {
       night = tour.skip()
       screens.evening(tour, night)
     }
   }
+
+  reply + stand_in_warning(tour, command)
 }
 
 // Returns none for a blank line.

@@ -14,7 +14,8 @@ fn staged(play: Play, actor_count: Size) -> Show {
 fn reviewed(take cast: Production?) -> Show {
   production = cast else panic("too few actors")
   verdict = review.review(production, :fair)
-  Show { production, audience: 100, review: verdict, takings: review.takings(100, verdict) }
+  takings = review.takings(100, verdict)
+  Show { production, stand_ins: [], audience: 100, review: verdict, takings }
 }
 
 test "each wording of a complaint names the scene that was played, and the fact that was cut" {

@@ -7,7 +7,7 @@ import ./play { blackout_minutes, narration_minutes }
 import ./playbill
 import ./prose { capitalized, letter, money, paragraph }
 import ./season { Recruit, Town }
-import ./tour { Ending, News, Night, Refusal, Tour, score_per_fame }
+import ./tour { Ending, News, Night, Refusal, Show, Tour, score_per_fame }
 
 pub fn welcome(tour: Tour, seed: Int) -> Text {
   picture = [
@@ -186,9 +186,15 @@ fn news_text(tour: Tour, news: News) -> Text {
   }
 }
 
+fn show_report(show: Show, issue: Size) -> Text {
+  report = "{newspaper.notice(show, issue)}\n{newspaper.box_office(show)}"
+  if show.stand_ins.is_empty() { return report }
+  "{playbill.stand_in_sentence(show.stand_ins)}\n{report}"
+}
+
 pub fn evening(tour: Tour, night: Night) -> Text {
   var text: Text = match night.show {
-    some(show) => "{newspaper.notice(show, tour.diary.size)}\n{newspaper.box_office(show)}"
+    some(show) => show_report(show, tour.diary.size)
     none => "The theater stays dark.\n"
   }
 

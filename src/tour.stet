@@ -1,6 +1,6 @@
 // The state of a tour, and the moves that the player can make.
 import ./casting
-import ./gifts { Gifts }
+import ./gifts { Gifts, StandIn }
 import ./play { Flaw, Play, Staging, is_fit_to_show, is_revision }
 import ./production { Actor, Production, cannot_be_cast }
 import ./review { Review, Takings }
@@ -44,7 +44,13 @@ pub type Refusal =
 
 pub data Script { play: Play, showings: Size = 0, gifts: Gifts = Gifts() }
 
-pub data Show { production: Production, audience: Size, review: Review, takings: Takings }
+pub data Show {
+  production: Production,
+  stand_ins: List<StandIn>,
+  audience: Size,
+  review: Review,
+  takings: Takings,
+}
 
 // What happens once the evening is over.
 pub type News = unpaid(name: Text) | gave_notice(name: Text) | left(name: Text) | new_script(Size)
@@ -124,6 +130,12 @@ pub fn Tour.script(self, at: Int) -> read Script { @trunk.get(at) else fail Refu
 // The one casting that `cast` shows and `perform` uses, or none if the play can't be cast.
 pub fn Tour.casting_of(self, script: Script) -> Production? {
   casting.cast(script.play, @actors(), script.gifts)
+}
+
+// Returns who would stand in if the play were performed now, which is nobody if it can't be cast.
+pub fn Tour.stand_ins_for(self, script: Script) -> List<StandIn> {
+  if script.gifts.is_empty() { return [] }  // This saves searching for a casting.
+  script.gifts.stand_ins(@casting_of(script) else return [])
 }
 
 // The rule in NOTES.md. It has its own numbers, so that a slip in the code's is noticed.
@@ -362,6 +374,7 @@ pub fn Tour.perform(edit self, script: Int) -> Night {
   town = @town()
   chosen = @script(script)
   production = @casting_of(chosen) else fail Refusal.cannot_cast(script)
+  stand_ins = chosen.gifts.stand_ins(production)
   audience = @audience(town, chosen)
   verdict = review.review(production, town.critic)
   takings = review.takings(audience, verdict)
@@ -373,7 +386,7 @@ pub fn Tour.perform(edit self, script: Int) -> Night {
     if cast_as is some(actor) { @company[actor].roles_played += 1 }
   }
 
-  @end_night(town, Show { production, audience, review: verdict, takings })
+  @end_night(town, Show { production, stand_ins, audience, review: verdict, takings })
 }
 
 // The theater stays dark, but the company still has to be paid.
