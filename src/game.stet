@@ -94,7 +94,10 @@ fn obey(edit tour: Tour, command: Command) -> Text {
     :read(script) => playbill.script(tour.script(script).play, tour.company.size)
     :cast(script) => {
       chosen = tour.script(script)
-      playbill.cast_list(chosen.play, tour.casting_of(chosen), chosen.gifts, tour.company.size)
+      match tour.casting_of(chosen) {
+        some(production) => playbill.cast_list(production, chosen.gifts)
+        none => playbill.uncast_list(chosen.play, tour.company.size)
+      }
     }
     :give(script, actor_typed, role_typed) => {
       gift = tour.give(script, actor_typed, role_typed)

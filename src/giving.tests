@@ -261,6 +261,14 @@ test "the roles of an actor who has left are cast as if they'd never been given"
   expect say(edit tour, "perform b") == say(edit plain, "perform b")
 }
 
+test "a gift doesn't show in the chart of a play that can't be cast" {
+  var tour = summer(12)
+  before = say(edit tour, "cast a")
+  expect before.contains("6 actors can't cover")
+  expect say(edit tour, "give a Otto the Dragon") == "Otto has been given the Dragon.\n"
+  expect say(edit tour, "cast a") == before
+}
+
 test "giving and taking back leave the other plays alone" {
   var tour = summer(7, ["fire Ines"])
   expect say(edit tour, "give c Jun the Knight") == "Jun has been given the Knight.\n"

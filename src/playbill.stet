@@ -60,28 +60,23 @@ pub fn script(play: Play, actor_count: Size) -> Text {
   "{text}\n{summary(play, actor_count)}"
 }
 
-// Shows who is on stage in each remaining scene.
-fn chart(play: Play, show: Production?, gifts: Gifts) -> Text {
+// Shows who is on stage in each remaining scene. `credits` has an actor's name for each of the
+// play's roles, or is none if the play can't be cast.
+fn chart(play: Play, credits: [Text]?) -> Text {
   kept = play.kept_scenes()
   var rows: List<List<Text>> = [
     [
       "Role",
       "Style",
       "Dress",
-      if show is none { "" } else { "Actor" },
+      if credits is none { "" } else { "Actor" },
       kept.map(at => "{at + 1}".pad_start(2)).join(" "),
     ],
   ]
 
   for at, role in play.roles {
     if play.minutes_on_stage(at) == 0 { continue }
-    actor = if show is some(made) and made.actor_of[at] is some(who) {
-      name = made.actors[who].name
-      if gifts.is_given_to(at, made.actors[who]) { "{name}*" } else { name }
-    } else {
-      Text("")
-    }
-
+    actor: Text = if credits is some(names) { names[at] } else { "" }
     marks = kept.map(scene => if play.has_on_stage(at, scene) { " #" } else { " ." })
     rows.push([capitalized(role.name), role.style.name, "{role.dressing}m", actor, marks.join(" ")])
   }
@@ -137,15 +132,21 @@ pub fn stand_in_sentence(stand_ins: [StandIn]) -> Text {
   paragraph("The roles that you gave don't all fit together, so {listed(swaps)}.")
 }
 
-// `show` is the play's casting, or none if this many actors can't cast it.
-pub fn cast_list(play: Play, show: Production?, gifts: Gifts, actor_count: Size) -> Text {
-  verdict = match show {
-    none => obstacle(play, actor_count)
-    some(made) =>
-      "Every role is cast, with time to change.\n{stand_in_sentence(gifts.stand_ins(made))}"
-  }
+// Returns the name of the role's actor, with a star if it was given to them.
+fn credit(production: Production, gifts: Gifts, role: Size) -> Text {
+  actor = production.actors[production.actor_of[role] else return ""]
+  if gifts.is_given_to(role, actor) { "{actor.name}*" } else { actor.name }
+}
 
-  "{chart(play, show, gifts)}\n{verdict}"
+pub fn cast_list(production: Production, gifts: Gifts) -> Text {
+  credits = List.filled_by(production.play.roles.size, role => credit(production, gifts, role))
+  "{chart(production.play, credits)}\nEvery role is cast, with time to change.\n"
+    + stand_in_sentence(gifts.stand_ins(production))
+}
+
+// Takes the place of the cast list, for a play that this many actors can't cast.
+pub fn uncast_list(play: Play, actor_count: Size) -> Text {
+  "{chart(play, none)}\n{obstacle(play, actor_count)}"
 }
 
 pub fn hint(play: Play, script_at: Int, actor_count: Size) -> Text {

@@ -7,7 +7,8 @@ import ./samples {
 }
 
 fn cast_list_for(play: Play, actor_count: Size, gifts: Gifts = Gifts()) -> Text {
-  cast_list(play, casting.cast(play, average_actors(actor_count), gifts), gifts, actor_count)
+  production = casting.cast(play, average_actors(actor_count), gifts) else panic("too few actors")
+  cast_list(production, gifts)
 }
 
 test "the summary warns of every hole, and of a cut ending" {
@@ -36,7 +37,7 @@ test "a script says what each scene needs, and which remaining ones need it" {
 }
 
 test "the cast list leaves out cut scenes, and the roles that went with them" {
-  expect cast_list_for(with_cuts(haunting(), [0]), 1) == """
+  expect uncast_list(with_cuts(haunting(), [0]), 1) == """
     Role       Style    Dress     2  3
     Maid       serious     1m     #  #
     Knight     serious    10m     .  #
@@ -80,7 +81,7 @@ test "a narrated scene remains in the script, with its notes as if it were acted
 }
 
 test "in the cast list, a narrated scene has just the Narrator, and so is never crowded" {
-  expect cast_list_for(with_narration(haunting(), [0]), 1) == """
+  expect uncast_list(with_narration(haunting(), [0]), 1) == """
     Role          Style    Dress     1  2  3
     Maid          serious     1m     .  #  #
     Knight        serious    10m     .  .  #
@@ -167,9 +168,8 @@ test "the cast list stars a given role, and not its actor's other ones" {
     """
 }
 
-test "a gift doesn't show if its actor has left, or if the play can't be cast" {
+test "a gift doesn't show in the cast list if its actor has left" {
   expect cast_list_for(haunting(), 2, gifts_of([(2, "Zed")])) == cast_list_for(haunting(), 2)
-  expect cast_list_for(haunting(), 1, gifts_of([(2, "Actor 1")])) == cast_list_for(haunting(), 1)
 }
 
 test "the cast list names each stand-in, and doesn't star them" {
