@@ -10,6 +10,10 @@ import ./production {
 // A set of roles, with a bit for each position in the play.
 type Roles = Int
 
+// A set of the roles that need an actor, with a bit for each position in `remaining_roles`. The
+// search for the best casting has a table of these, so roles that were cut don't add to its size.
+type Share = Int
+
 // What a pair of roles for one actor costs a casting, in minutes on stage times skill. Without it
 // the best actor would be given every role that fits, while the others sat on the bus.
 const doubling_cost = 25
@@ -24,7 +28,7 @@ fn gift_bonus(play: Play, roles: [Size]) -> Int {
 
 fn only(role: Int) -> Roles { 1 << role }
 
-fn has(roles: Roles, role: Int) -> Bool { (roles & only(role)) != 0 }
+fn includes(share: Share, position: Int) -> Bool { (share & (1 << position)) != 0 }
 
 fn remaining_roles(play: Play) -> List<Size> {
   claim are_remaining(play, result)
@@ -129,42 +133,44 @@ pub fn fewest_actors(play: Play) -> Size {
   count
 }
 
-// Returns how well the actor would do with each set of these roles, or none for a set that one
-// actor can't play. A set's bits are positions in `roles`.
+// What a Share of the roles would mean for one actor. `merit` is how well they'd do with it, or
+// none if one actor can't play it.
+data Workload { roles: Roles, role_count: Int, merit: Int? }
+
+// Returns the actor's merit with each Share of these roles.
 fn merits(play: Play, roles: [Size], rivals: [Roles], actor: Actor, gifts: Gifts) -> List<Int?> {
   proved require are_known(roles, rivals)
   claim rates_what_fits(roles, rivals, result)
 
-  var merit: List<Int?> = [0], in_play: List<Roles> = [0], sizes: List<Int> = [0]
+  var workloads: List<Workload> = [Workload { roles: 0, role_count: 0, merit: 0 }]
   for at, role in roles {
-    invariant merit.size == 1 << at and in_play.size == merit.size
-    invariant every set, rating in merit {
-      (rating is not none) == can_double(roles[..at], rivals, set)
-    }
-
-    invariant every set, members in in_play { members == members_of(roles[..at], set) }
+    invariant workloads.size == 1 << at and describes_shares(roles[..at], rivals, workloads)
 
     bonus = if gifts.is_given_to(role, actor) { gift_bonus(play, roles) } else { 0 }
     worth = bonus + play.minutes_on_stage(role) * actor.skill(play.roles[role].style)
-    for set in 0..merit.size {
-      invariant merit.size == (1 << at) + set and in_play.size == merit.size
-      invariant every done, rating in merit {
-        (rating is not none) == can_double(roles[..at + 1], rivals, done)
-      }
 
-      fits = (in_play[set] & rivals[role]) == 0
-      cost = doubling_cost * sizes[set]
-      merit.push(if fits { merit[set].map(before => before + worth - cost) } else { none })
-      in_play.push(in_play[set] | only(role))
-      sizes.push(sizes[set] + 1)
+    // The shares that have this role follow those that don't, in the same order.
+    for share in 0..workloads.size {
+      invariant workloads.size == (1 << at) + share
+      invariant describes_shares(roles[..at + 1], rivals, workloads)
+
+      without = workloads[share]
+      fits = (without.roles & rivals[role]) == 0
+      cost = doubling_cost * without.role_count
+      workloads.push(Workload {
+        roles: without.roles | only(role),
+        role_count: without.role_count + 1,
+        merit: if fits { without.merit.map(before => before + worth - cost) } else { none },
+      })
     }
   }
 
-  merit
+  workloads.map(workload => workload.merit)
 }
 
-// The best way for the actors so far to cover a set of roles, and the last actor's share of it.
-data Cover { merit: Int, share: Roles }
+// The best way for the actors so far to cover some of the roles, and the last actor's share of
+// them. A list of covers has one for each Share, or none where there's no way.
+data Cover { merit: Int, share: Share }
 
 fn add_actor(covers: [Cover?], merit_of: [Int?]) -> List<Cover?> {
   claim extends(covers, merit_of, result)
@@ -201,7 +207,8 @@ pub fn cast(play: Play, actors: [Actor], gifts: Gifts = Gifts()) -> Production? 
 
   roles = remaining_roles(play)
   rivals = rivals_of(play)
-  var nobody: List<Cover?> = List.filled(only(roles.size), none)
+  share_count = 1 << roles.size
+  var nobody: List<Cover?> = List.filled(share_count, none)
   nobody[0] = Cover { merit: 0, share: 0 }
   var covers: List<List<Cover?>> = [nobody]
   for at, actor in actors {
@@ -212,7 +219,7 @@ pub fn cast(play: Play, actors: [Actor], gifts: Gifts = Gifts()) -> Production? 
     proof one_more_actor(roles, rivals, actors.size, at, covers[at], merit_of, covers[at + 1])
   }
 
-  var left = only(roles.size) - 1
+  var left: Share = share_count - 1  // At first, this is all of the roles.
   if covers[actors.size][left] is none {
     proof no_cover_no_sharing(roles, rivals, actors.size, covers[actors.size])
     proof no_sharing_no_casting(play, roles, rivals, actors.size)
@@ -223,7 +230,7 @@ pub fn cast(play: Play, actors: [Actor], gifts: Gifts = Gifts()) -> Production? 
   for actor in reverse 0..actors.size {
     cover = covers[actor + 1][left] else panic("a cover is built on one by the earlier actors")
     for at, role in roles {
-      if has(cover.share, at) { actor_of[role] = actor }
+      if includes(cover.share, at) { actor_of[role] = actor }
     }
 
     left -= cover.share

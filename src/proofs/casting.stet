@@ -146,34 +146,41 @@ proof fn idle_actors_are_alike(roles: [Size], rivals: [Roles], given: [Roles], a
 
 // The search for the best casting, `cast`.
 
-// From here on, `set` has a bit for each position in `roles`, as it does in `merits`.
-// This returns the same set, with a bit for each position in the play.
-spec fn members_of(roles: [Size], set: Int) -> Int {
+// The same roles as the share has, but by their positions in the play.
+spec fn members_of(roles: [Size], share: Share) -> Roles {
   claim is_set(result)
 
   role = roles.last() else return 0
   earlier = roles[..roles.size - 1]
-  if set < 1 << earlier.size or role >= 13 { return members_of(earlier, set) }
-  members_of(earlier, set - (1 << earlier.size)) | (1 << role)
+  if share < 1 << earlier.size or role >= 13 { return members_of(earlier, share) }
+  members_of(earlier, share - (1 << earlier.size)) | (1 << role)
 }
 
-// One actor could play all the roles in the set.
-spec fn can_double(roles: [Size], rivals: [Roles], set: Int) -> Bool {
+// One actor could play all the roles in the share.
+spec fn can_double(roles: [Size], rivals: [Roles], share: Share) -> Bool {
   role = roles.last() else return true
   earlier = roles[..roles.size - 1]
-  if set < 1 << earlier.size { return can_double(earlier, rivals, set) }
-  rest = set - (1 << earlier.size)
+  if share < 1 << earlier.size { return can_double(earlier, rivals, share) }
+  rest = share - (1 << earlier.size)
   can_double(earlier, rivals, rest)
     and role < rivals.size
     and (members_of(earlier, rest) & rivals[role]) == 0
 }
 
-spec fn rates_what_fits(roles: [Size], rivals: [Roles], merit_of: [Int?]) -> Bool {
-  merit_of.size == 1 << roles.size
-    and every set, rating in merit_of { (rating is not none) == can_double(roles, rivals, set) }
+// Each workload has the roles of the share at its position, and a merit if one actor can play them.
+spec fn describes_shares(roles: [Size], rivals: [Roles], workloads: [Workload]) -> Bool {
+  every share, workload in workloads {
+    workload.roles == members_of(roles, share)
+      and (workload.merit is not none) == can_double(roles, rivals, share)
+  }
 }
 
-// `next` covers every set that the earlier actors and this one can split between them.
+spec fn rates_what_fits(roles: [Size], rivals: [Roles], merit_of: [Int?]) -> Bool {
+  merit_of.size == 1 << roles.size
+    and every share, rating in merit_of { (rating is not none) == can_double(roles, rivals, share) }
+}
+
+// `next` covers every share that the earlier actors and this one can split between them.
 spec fn extends(covers: [Cover?], merit_of: [Int?], next: [Cover?]) -> Bool {
   next.size == covers.size and every share, rating in merit_of {
     every others, cover in covers {
