@@ -2,7 +2,7 @@
 part proofs/casting
 
 import ./gifts { Gifts }
-import ./play { Play }
+import ./play { Play, max_roles }
 import ./production {
   Actor, Production, cannot_be_cast, clashes, find_clash, is_casting, is_on_stage, max_skill,
 }
@@ -60,31 +60,31 @@ fn rivals_of(play: Play) -> List<Roles> {
   rivals
 }
 
-// `given` has the roles that each actor holds so far.
-fn can_share_out(roles: [Size], rivals: [Roles], edit given: [Roles]) -> Bool {
-  proved require are_known(roles, rivals) and idle_actors_are_last(given)
+// `holdings` has the roles that each actor holds so far.
+fn can_share_out(roles: [Size], rivals: [Roles], edit holdings: [Roles]) -> Bool {
+  proved require are_known(roles, rivals) and idle_actors_are_last(holdings)
   claim if not result {
-    given == old given and is_dead_end(roles, rivals, old given, (old given).size)
+    holdings == old holdings and is_dead_end(roles, rivals, old holdings, (old holdings).size)
   }
 
   role = roles.first() else return true
-  for actor in 0..given.size {
-    invariant given == old given and every earlier in 0..actor { given[earlier] != 0 }
+  for actor in 0..holdings.size {
+    invariant holdings == old holdings and every earlier in 0..actor { holdings[earlier] != 0 }
 
-    // Giving the role to any of the earlier actors has been ruled out.
-    invariant is_dead_end(roles, rivals, old given, actor)
+    // None of the earlier actors can take the role.
+    invariant is_dead_end(roles, rivals, old holdings, actor)
 
-    held = given[actor]
+    held = holdings[actor]
     if (held & rivals[role]) != 0 { continue }
     proof adding_a_role(held, role)
-    given[actor] = held | only(role)
-    if can_share_out(roles[1..], rivals, edit given) { return true }
-    proof one_actor_ruled_out(roles, rivals, old given, actor, given)
-    given[actor] = held
+    holdings[actor] = held | only(role)
+    if can_share_out(roles[1..], rivals, edit holdings) { return true }
+    proof one_actor_ruled_out(roles, rivals, old holdings, actor, holdings)
+    holdings[actor] = held
 
     // The actors after this one have no roles either, so they'd do no better.
     if held == 0 {
-      proof idle_actors_are_alike(roles, rivals, given, actor)
+      proof idle_actors_are_alike(roles, rivals, holdings, actor)
       break
     }
   }
@@ -96,8 +96,8 @@ fn can_cover(roles: [Size], rivals: [Roles], actor_count: Size) -> Bool {
   proved require are_known(roles, rivals)
   claim if not result { cannot_be_shared(roles, rivals, actor_count) }
 
-  var given: List<Roles> = List.filled(actor_count, 0)
-  can_share_out(roles, rivals, edit given)
+  var holdings: List<Roles> = List.filled(actor_count, 0)
+  can_share_out(roles, rivals, edit holdings)
 }
 
 pub fn can_cast(play: Play, actor_count: Size) -> Bool {

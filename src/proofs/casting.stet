@@ -2,20 +2,22 @@
 // actor has two rivals, and a search only gives up when it has ruled out every such sharing.
 part of casting
 
-spec fn is_set(roles: Int) -> Bool { 0 <= roles < 1 << 13 }
+spec fn is_set(roles: Roles) -> Bool { 0 <= roles < 1 << max_roles }
 
-spec fn holds(roles: Int, role: Int) -> Bool { 0 <= role < 13 and (roles & (1 << role)) != 0 }
+spec fn holds(roles: Roles, role: Int) -> Bool {
+  0 <= role < max_roles and (roles & (1 << role)) != 0
+}
 
-proof fn adding_a_role(roles: Int, role: Int) {
-  require is_set(roles), 0 <= role < 13
+proof fn adding_a_role(roles: Roles, role: Int) {
+  require is_set(roles), 0 <= role < max_roles
   claim is_set(roles | (1 << role))
-  claim every other in 0..13 {
+  claim every other in 0..max_roles {
     holds(roles | (1 << role), other) == (holds(roles, other) or other == role)
   }
 }
 
-proof fn staying_apart(roles: Int, role: Int, rivals: Int) {
-  require is_set(roles), is_set(rivals), 0 <= role < 13
+proof fn staying_apart(roles: Roles, role: Int, rivals: Roles) {
+  require is_set(roles), is_set(rivals), 0 <= role < max_roles
   require (roles & rivals) == 0, not holds(rivals, role)
   claim ((roles | (1 << role)) & rivals) == 0
 }
@@ -38,8 +40,8 @@ spec fn are_rivals(play: Play, rivals: [Roles]) -> Bool {
 }
 
 spec fn are_known(roles: [Size], rivals: [Roles]) -> Bool {
-  roles.size <= 13
-    and rivals.size <= 13
+  roles.size <= max_roles
+    and rivals.size <= max_roles
     and (every role in roles { role < rivals.size })
     and every others in rivals { is_set(others) }
 }
@@ -71,25 +73,25 @@ proof fn no_sharing_no_casting(play: Play, roles: [Size], rivals: [Roles], actor
 
 // The backtracking search, `can_share_out`.
 
-spec fn idle_actors_are_last(given: [Roles]) -> Bool {
-  every actor, held in given {
-    is_set(held) and every later in actor..given.size {
-      if held == 0 { given[later] == 0 }
+spec fn idle_actors_are_last(holdings: [Roles]) -> Bool {
+  every actor, held in holdings {
+    is_set(held) and every later in actor..holdings.size {
+      if held == 0 { holdings[later] == 0 }
     }
   }
 }
 
-// The actors can take on these roles as well as the ones that they've been given.
-spec fn completes(roles: [Size], rivals: [Roles], given: [Roles], actor_of: [Size?]) -> Bool {
-  is_sharing(roles, rivals, given.size, actor_of) and every role in roles {
-    actor_of[role] is some(actor) and (given[actor] & rivals[role]) == 0
+// The actors can take on these roles as well as the ones that they already hold.
+spec fn completes(roles: [Size], rivals: [Roles], holdings: [Roles], actor_of: [Size?]) -> Bool {
+  is_sharing(roles, rivals, holdings.size, actor_of) and every role in roles {
+    actor_of[role] is some(actor) and (holdings[actor] & rivals[role]) == 0
   }
 }
 
 // There's no way on in which the first role goes to one of the first `tried` actors.
-spec fn is_dead_end(roles: [Size], rivals: [Roles], given: [Roles], tried: Int) -> Bool {
+spec fn is_dead_end(roles: [Size], rivals: [Roles], holdings: [Roles], tried: Int) -> Bool {
   roles.size > 0 and every actor_of: List<Size?> {
-    if completes(roles, rivals, given, actor_of) {
+    if completes(roles, rivals, holdings, actor_of) {
       actor_of[roles[0]] is some(actor) and actor >= tried
     }
   }
@@ -98,25 +100,25 @@ spec fn is_dead_end(roles: [Size], rivals: [Roles], given: [Roles], tried: Int) 
 proof fn one_actor_ruled_out(
   roles: [Size],
   rivals: [Roles],
-  given: [Roles],
+  holdings: [Roles],
   actor: Size,
   next: [Roles],
 ) {
-  require are_known(roles, rivals), idle_actors_are_last(given), actor < given.size
-  require is_dead_end(roles, rivals, given, actor)
-  require next == given.with_item_at(actor, given[actor] | (1 << roles[0]))
+  require are_known(roles, rivals), idle_actors_are_last(holdings), actor < holdings.size
+  require is_dead_end(roles, rivals, holdings, actor)
+  require next == holdings.with_item_at(actor, holdings[actor] | (1 << roles[0]))
   require is_dead_end(roles[1..], rivals, next, next.size)
-  claim is_dead_end(roles, rivals, given, actor + 1)
+  claim is_dead_end(roles, rivals, holdings, actor + 1)
 
   prove every actor_of: List<Size?> {
-    if completes(roles, rivals, given, actor_of) and actor_of[roles[0]] == actor {
+    if completes(roles, rivals, holdings, actor_of) and actor_of[roles[0]] == actor {
       completes(roles[1..], rivals, next, actor_of)
     }
   } by {
     prove every role in roles {
       if actor_of[role] == actor { (next[actor] & rivals[role]) == 0 }
     } by {
-      staying_apart(given[actor], roles[0], rivals[role])
+      staying_apart(holdings[actor], roles[0], rivals[role])
     }
   }
 }
@@ -132,14 +134,14 @@ spec fn swapped(actor_of: [Size?], first: Size, second: Size) -> List<Size?> {
 }
 
 // If a later idle actor could take the role, the two could swap all of their parts.
-proof fn idle_actors_are_alike(roles: [Size], rivals: [Roles], given: [Roles], actor: Size) {
-  require idle_actors_are_last(given), actor < given.size, given[actor] == 0
-  require is_dead_end(roles, rivals, given, actor + 1)
-  claim is_dead_end(roles, rivals, given, given.size)
+proof fn idle_actors_are_alike(roles: [Size], rivals: [Roles], holdings: [Roles], actor: Size) {
+  require idle_actors_are_last(holdings), actor < holdings.size, holdings[actor] == 0
+  require is_dead_end(roles, rivals, holdings, actor + 1)
+  claim is_dead_end(roles, rivals, holdings, holdings.size)
 
-  prove every actor_of: List<Size?> { not completes(roles, rivals, given, actor_of) } by {
-    if completes(roles, rivals, given, actor_of) and actor_of[roles[0]] is some(later) {
-      prove completes(roles, rivals, given, swapped(actor_of, actor, later))
+  prove every actor_of: List<Size?> { not completes(roles, rivals, holdings, actor_of) } by {
+    if completes(roles, rivals, holdings, actor_of) and actor_of[roles[0]] is some(later) {
+      prove completes(roles, rivals, holdings, swapped(actor_of, actor, later))
     }
   }
 }
@@ -152,7 +154,7 @@ spec fn members_of(roles: [Size], share: Share) -> Roles {
 
   role = roles.last() else return 0
   earlier = roles[..roles.size - 1]
-  if share < 1 << earlier.size or role >= 13 { return members_of(earlier, share) }
+  if share < 1 << earlier.size or role >= max_roles { return members_of(earlier, share) }
   members_of(earlier, share - (1 << earlier.size)) | (1 << role)
 }
 
@@ -191,14 +193,14 @@ spec fn extends(covers: [Cover?], merit_of: [Int?], next: [Cover?]) -> Bool {
   }
 }
 
-// The set of roles that a casting gives to the actors in `from..to`.
-spec fn given_to(roles: [Size], actor_of: [Size?], from: Int, to: Int) -> Int {
+// The share of the roles that the actors in `from..to` have between them in a casting.
+spec fn share_of(roles: [Size], actor_of: [Size?], from: Int, to: Int) -> Share {
   claim 0 <= result < 1 << roles.size
 
   role = roles.last() else return 0
   earlier = roles[..roles.size - 1]
-  is_given = role < actor_of.size and actor_of[role] is some(actor) and from <= actor < to
-  given_to(earlier, actor_of, from, to) + if is_given { 1 << earlier.size } else { 0 }
+  is_theirs = role < actor_of.size and actor_of[role] is some(actor) and from <= actor < to
+  share_of(earlier, actor_of, from, to) + if is_theirs { 1 << earlier.size } else { 0 }
 }
 
 proof fn everybody_has_everything(roles: [Size], actor_of: [Size?], actor_count: Int) {
@@ -206,28 +208,28 @@ proof fn everybody_has_everything(roles: [Size], actor_of: [Size?], actor_count:
     role < actor_of.size and actor_of[role] is some(actor) and actor < actor_count
   }
 
-  claim given_to(roles, actor_of, 0, actor_count) == (1 << roles.size) - 1
+  claim share_of(roles, actor_of, 0, actor_count) == (1 << roles.size) - 1
 }
 
-proof fn top_bit(a: Int, b: Int, size: Int) {
-  require 0 <= size < 13, 0 <= a < 1 << size, 0 <= b < 1 << size, (a & b) == 0
+proof fn top_bit(a: Share, b: Share, size: Int) {
+  require 0 <= size < max_roles, 0 <= a < 1 << size, 0 <= b < 1 << size, (a & b) == 0
   claim ((a + (1 << size)) & b) == 0 and ((a + (1 << size)) | b) == (a | b) + (1 << size)
   claim (a & (b + (1 << size))) == 0 and (a | (b + (1 << size))) == (a | b) + (1 << size)
 }
 
 proof fn shares_add_up(roles: [Size], actor_of: [Size?], actor: Int) {
-  require roles.size <= 13, actor >= 0
+  require roles.size <= max_roles, actor >= 0
 
-  spec others = given_to(roles, actor_of, 0, actor)
-  spec share = given_to(roles, actor_of, actor, actor + 1)
-  claim (others & share) == 0 and (others | share) == given_to(roles, actor_of, 0, actor + 1)
+  spec others = share_of(roles, actor_of, 0, actor)
+  spec share = share_of(roles, actor_of, actor, actor + 1)
+  claim (others & share) == 0 and (others | share) == share_of(roles, actor_of, 0, actor + 1)
 
   if roles.size > 0 {
     earlier = roles[..roles.size - 1]
     shares_add_up(earlier, actor_of, actor)
     top_bit(
-      given_to(earlier, actor_of, 0, actor),
-      given_to(earlier, actor_of, actor, actor + 1),
+      share_of(earlier, actor_of, 0, actor),
+      share_of(earlier, actor_of, actor, actor + 1),
       earlier.size,
     )
   }
@@ -246,7 +248,7 @@ proof fn a_share_can_be_doubled(
     0 <= done <= roles.size
   decreases done
 
-  spec share = given_to(roles[..done], actor_of, actor, actor + 1)
+  spec share = share_of(roles[..done], actor_of, actor, actor + 1)
   claim can_double(roles[..done], rivals, share)
   claim every role in roles {
     if actor_of[role] == actor { (members_of(roles[..done], share) & rivals[role]) == 0 }
@@ -255,7 +257,7 @@ proof fn a_share_can_be_doubled(
   if done > 0 {
     a_share_can_be_doubled(roles, rivals, actor_count, actor_of, actor, done - 1)
     earlier = roles[..done - 1]
-    before = members_of(earlier, given_to(earlier, actor_of, actor, actor + 1))
+    before = members_of(earlier, share_of(earlier, actor_of, actor, actor + 1))
     last = roles[done - 1]
     if actor_of[last] == actor {
       prove every role in roles {
@@ -267,7 +269,7 @@ proof fn a_share_can_be_doubled(
   }
 }
 
-// Whatever any casting gives to the first `done` actors, the search has a way for them to cover.
+// Whatever share the first `done` actors have in any casting, the search has a way to cover it.
 spec fn misses_nothing(
   roles: [Size],
   rivals: [Roles],
@@ -277,7 +279,7 @@ spec fn misses_nothing(
 ) -> Bool {
   covers.size == 1 << roles.size and every actor_of: List<Size?> {
     if is_sharing(roles, rivals, actor_count, actor_of) {
-      covers[given_to(roles, actor_of, 0, done)] is not none
+      covers[share_of(roles, actor_of, 0, done)] is not none
     }
   }
 }
@@ -297,7 +299,7 @@ proof fn one_more_actor(
 
   prove every actor_of: List<Size?> {
     if is_sharing(roles, rivals, actor_count, actor_of) {
-      next[given_to(roles, actor_of, 0, actor + 1)] is not none
+      next[share_of(roles, actor_of, 0, actor + 1)] is not none
     }
   } by {
     shares_add_up(roles, actor_of, actor)
@@ -312,7 +314,7 @@ proof fn no_cover_no_sharing(roles: [Size], rivals: [Roles], actor_count: Int, c
 
   prove every actor_of: List<Size?> {
     if is_sharing(roles, rivals, actor_count, actor_of) {
-      given_to(roles, actor_of, 0, actor_count) == (1 << roles.size) - 1
+      share_of(roles, actor_of, 0, actor_count) == (1 << roles.size) - 1
     }
   } by {
     everybody_has_everything(roles, actor_of, actor_count)
