@@ -7,15 +7,15 @@ pub type Command =
   | hire
   | fire(name: Text)
   | plays
-  | read(script: Int)
-  | cast(script: Int)
-  | give(script: Int, actor: Text, role: Text)
-  | take_back(script: Int)
-  | cut(script: Int, scenes: List<Int>)
-  | narrate(script: Int, scenes: List<Int>)
-  | restore(script: Int, scenes: List<Int>)  // With no scenes, it restores them all.
-  | hint(script: Int)
-  | perform(script: Int)
+  | read(script_at: Int)
+  | cast(script_at: Int)
+  | give(script_at: Int, actor: Text, role: Text)
+  | take_back(script_at: Int)
+  | cut(script_at: Int, scenes: List<Int>)
+  | narrate(script_at: Int, scenes: List<Int>)
+  | restore(script_at: Int, scenes: List<Int>)  // With no scenes, it restores them all.
+  | hint(script_at: Int)
+  | perform(script_at: Int)
   | skip
   | help
   | quit
@@ -50,7 +50,7 @@ fn positions(words: [Str]) -> List<Int>? {
   found
 }
 
-fn script(word: Str) -> Int? {
+fn script_position(word: Str) -> Int? {
   if word.bytes is [letter] and letter is 'a'..='z' { Int(letter - 'a') } else { none }
 }
 
@@ -62,15 +62,16 @@ fn with_operands(verb: Verb, operands: [Str]) -> Command? {
     (:hire, []) => :hire
     (:fire, [name]) => :fire(name)
     (:plays, []) => :plays
-    (:read, [play]) => :read(try script(play))
-    (:cast, [play]) => :cast(try script(play))
-    (:give, [play]) => :take_back(try script(play))
-    (:give, [play, actor, _, ..]) => :give(try script(play), actor, operands[2..].join(" "))
-    (:cut, [play, _, ..]) => :cut(try script(play), try positions(operands[1..]))
-    (:narrate, [play, _, ..]) => :narrate(try script(play), try positions(operands[1..]))
-    (:restore, [play, ..]) => :restore(try script(play), try positions(operands[1..]))
-    (:hint, [play]) => :hint(try script(play))
-    (:perform, [play]) => :perform(try script(play))
+    (:read, [play]) => :read(try script_position(play))
+    (:cast, [play]) => :cast(try script_position(play))
+    (:give, [play]) => :take_back(try script_position(play))
+    (:give, [play, actor, _, ..]) =>
+      :give(try script_position(play), actor, operands[2..].join(" "))
+    (:cut, [play, _, ..]) => :cut(try script_position(play), try positions(operands[1..]))
+    (:narrate, [play, _, ..]) => :narrate(try script_position(play), try positions(operands[1..]))
+    (:restore, [play, ..]) => :restore(try script_position(play), try positions(operands[1..]))
+    (:hint, [play]) => :hint(try script_position(play))
+    (:perform, [play]) => :perform(try script_position(play))
     (:skip, []) => :skip
     (:help, _) => :help
     (:quit, []) => :quit

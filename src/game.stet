@@ -12,28 +12,34 @@ pub data Reply { text: Text, is_last: Bool = false }
 // Most replies have none. `cast` and `perform` have the sentence in their own screens.
 fn stand_in_warning(tour: Tour, command: Command) -> Text {
   match command {
-    :give(script, _, _)
-      | :cut(script, _)
-      | :narrate(script, _)
-      | :restore(script, _)
-      | :hint(script) => playbill.stand_in_sentence(tour.stand_ins_for(tour.script(script)))
+    :give(script_at, _, _)
+      | :cut(script_at, _)
+      | :narrate(script_at, _)
+      | :restore(script_at, _)
+      | :hint(script_at) => playbill.stand_in_sentence(tour.stand_ins_for(tour.script(script_at)))
     else => ""
   }
 }
 
-fn revise(edit tour: Tour, script: Int, scenes: [Int], staging: Staging) -> Text {
-  tour.set_staging(script, scenes, staging)
-  playbill.summary(tour.script(script).play, tour.company.size)
+fn revise(edit tour: Tour, script_at: Int, scenes: [Int], staging: Staging) -> Text {
+  tour.set_staging(script_at, scenes, staging)
+  playbill.summary(tour.script(script_at).play, tour.company.size)
 }
 
 // Only `cut`, `narrate` and `restore` change how a scene is staged, and only if they name it.
 spec fn cuts_as_told(command: Command, before: [Script], after: [Script]) -> Bool {
   match command {
-    :cut(script, scenes) => revises(before, after, script, scenes, :cut)
-    :narrate(script, scenes) => revises(before, after, script, scenes, :narrated)
-    :restore(script, []) => 0 <= script < before.size
-      and revises(before, after, script, range_list(0, before[script].play.scenes.size), :acted)
-    :restore(script, scenes) => revises(before, after, script, scenes, :acted)
+    :cut(script_at, scenes) => revises(before, after, script_at, scenes, :cut)
+    :narrate(script_at, scenes) => revises(before, after, script_at, scenes, :narrated)
+    :restore(script_at, []) => 0 <= script_at < before.size
+      and revises(
+        before,
+        after,
+        script_at,
+        range_list(0, before[script_at].play.scenes.size),
+        :acted,
+      )
+    :restore(script_at, scenes) => revises(before, after, script_at, scenes, :acted)
     else => keeps_the_cuts(before, after)
   }
 }
@@ -41,7 +47,7 @@ spec fn cuts_as_told(command: Command, before: [Script], after: [Script]) -> Boo
 // Only `give` changes which roles are given, and it changes nothing else in the trunk.
 spec fn gives_as_told(command: Command, before: [Script], after: [Script]) -> Bool {
   match command {
-    :give(script, _, _) | :take_back(script) => only_recasts(before, after, script)
+    :give(script_at, _, _) | :take_back(script_at) => only_recasts(before, after, script_at)
     else => keeps_the_gifts(before, after)
   }
 }
@@ -91,32 +97,32 @@ fn obey(edit tour: Tour, command: Command) -> Text {
       "{member.actor.name} makes a long and moving exit.\n\n{screens.look(tour)}"
     }
     :plays => screens.plays(tour)
-    :read(script) => playbill.script(tour.script(script).play, tour.company.size)
-    :cast(script) => {
-      chosen = tour.script(script)
+    :read(script_at) => playbill.scene_list(tour.script(script_at).play, tour.company.size)
+    :cast(script_at) => {
+      chosen = tour.script(script_at)
       match tour.casting_of(chosen) {
         some(production) => playbill.cast_list(production, chosen.gifts)
         none => playbill.uncast_list(chosen.play, tour.company.size)
       }
     }
-    :give(script, actor_typed, role_typed) => {
-      gift = tour.give(script, actor_typed, role_typed)
+    :give(script_at, actor_typed, role_typed) => {
+      gift = tour.give(script_at, actor_typed, role_typed)
       "{gift.actor} has been given {gift.role}.\n"
     }
-    :take_back(script) => {
-      tour.take_back_roles(script)
+    :take_back(script_at) => {
+      tour.take_back_roles(script_at)
       "Every role is open again.\n"
     }
-    :hint(script) => playbill.hint(tour.script(script).play, script, tour.company.size)
-    :cut(script, scenes) => revise(edit tour, script, scenes, :cut)
-    :narrate(script, scenes) => revise(edit tour, script, scenes, :narrated)
-    :restore(script, []) => {
-      every_scene = List.filled_by(tour.script(script).play.scenes.size, at => at)
-      revise(edit tour, script, every_scene, :acted)
+    :hint(script_at) => playbill.hint(tour.script(script_at).play, script_at, tour.company.size)
+    :cut(script_at, scenes) => revise(edit tour, script_at, scenes, :cut)
+    :narrate(script_at, scenes) => revise(edit tour, script_at, scenes, :narrated)
+    :restore(script_at, []) => {
+      every_scene = List.filled_by(tour.script(script_at).play.scenes.size, at => at)
+      revise(edit tour, script_at, every_scene, :acted)
     }
-    :restore(script, scenes) => revise(edit tour, script, scenes, :acted)
-    :perform(script) => {
-      night = tour.perform(script)
+    :restore(script_at, scenes) => revise(edit tour, script_at, scenes, :acted)
+    :perform(script_at) => {
+      night = tour.perform(script_at)
       screens.evening(tour, night)
     }
     :skip => {

@@ -33,18 +33,18 @@ fn narration_remark(scenes: [Size]) -> Text {
   "{capitalized(scenes_named(scenes))} {if scenes.size == 1 { "was" } else { "were" }} only narrated."
 }
 
-fn busiest_remark(show: Production) -> Text? {
-  parts = List.filled_by(show.actors.size, actor => roles_of(show, actor))
+fn busiest_remark(production: Production) -> Text? {
+  parts = List.filled_by(production.actors.size, actor => roles_of(production, actor))
   busiest = try parts.find_max_by(roles => roles.size)
   if parts[busiest].size < 2 { return none }
-  "{show.actors[busiest].name} appeared as {listed(parts[busiest])}"
+  "{production.actors[busiest].name} appeared as {listed(parts[busiest])}"
     + if parts[busiest].size > 2 { ", and should lie down." } else { "." }
 }
 
-fn roles_of(show: Production, actor: Int) -> List<Text> {
+fn roles_of(production: Production, actor: Int) -> List<Text> {
   var names = List<Text>()
-  for at, role in show.play.roles {
-    if show.actor_of[at] == actor { names.push(role.name) }
+  for at, role in production.play.roles {
+    if production.actor_of[at] == actor { names.push(role.name) }
   }
 
   names

@@ -43,7 +43,7 @@ fn scene_notes(play: Play, at: Size) -> Text {
   notes.join("; ")
 }
 
-pub fn script(play: Play, actor_count: Size) -> Text {
+pub fn scene_list(play: Play, actor_count: Size) -> Text {
   var text = "{play.title.upper_ascii()} ({play.genre.name})\n\n    Min Appeal\n"
   for at, scene in play.scenes {
     details = match scene.staging {

@@ -26,7 +26,7 @@ test "the summary warns of every hole, and of a cut ending" {
 }
 
 test "a script says what each scene needs, and which remaining ones need it" {
-  notes = script(with_cuts(whodunit(), [3]), 1).lines().filter(line => line.contains("["))
+  notes = scene_list(with_cuts(whodunit(), [3]), 1).lines().filter(line => line.contains("["))
   expect notes.map(line => Text(line.trim())) == [
     "[1 on stage; sets up 3 and 5]",
     "[1 on stage; sets up 5]",
@@ -63,7 +63,7 @@ test "a hint is a command for that play, unless it needs no cuts or none would h
 }
 
 test "a narrated scene remains in the script, with its notes as if it were acted" {
-  expect script(with_narration(haunting(), [0, 2]), 2) == """
+  expect scene_list(with_narration(haunting(), [0, 2]), 2) == """
     THE HAUNTING (tragedy)
 
         Min Appeal

@@ -29,14 +29,14 @@ fn careful_version(play: Play, actor_count: Size) -> Play {
     else panic("no solo scene")
 }
 
-fn stage(edit tour: Tour, script: Int, version: Play) {
-  _ = say(edit tour, "restore {letter(script)}")
+fn stage(edit tour: Tour, script_at: Int, version: Play) {
+  _ = say(edit tour, "restore {letter(script_at)}")
   for at, scene in version.scenes {
-    if scene.staging is :cut { _ = say(edit tour, "cut {letter(script)} {at + 1}") }
+    if scene.staging is :cut { _ = say(edit tour, "cut {letter(script_at)} {at + 1}") }
   }
 
-  for verb in ["read", "cast", "hint"] { _ = say(edit tour, "{verb} {letter(script)}") }
-  expect reports_the_holes(say(edit tour, "perform {letter(script)}"), version)
+  for verb in ["read", "cast", "hint"] { _ = say(edit tour, "{verb} {letter(script_at)}") }
+  expect reports_the_holes(say(edit tour, "perform {letter(script_at)}"), version)
 }
 
 fn careful_night(edit tour: Tour) {
@@ -89,9 +89,9 @@ test "following the stage manager ends in plot holes and a poor name" {
   expect tour.score() < 1500
 }
 
-fn follow_the_hint(edit tour: Tour, script: Int) {
+fn follow_the_hint(edit tour: Tour, script_at: Int) {
   for _ in 0..2 {
-    hint = say(edit tour, "hint {letter(script)}")
+    hint = say(edit tour, "hint {letter(script_at)}")
     if hint.starts_with("It can be cast") { break }
     start = hint.find_bytes("restore ") else hint.find_bytes("cut ") else panic("no advice")
     expect not say(edit tour, hint[start..]).contains("nothing was changed")
@@ -101,16 +101,16 @@ fn follow_the_hint(edit tour: Tour, script: Int) {
 // Narrates and cuts at random, and then types whatever the hint says until the play can be cast.
 fn reckless_night(edit tour: Tour, edit rng: random.Rng) {
   drive_to_cheapest_town(edit tour)
-  script = rng.below(tour.trunk.size)
+  script_at = rng.below(tour.trunk.size)
   for _ in 0..8 {
     verb = prose.pick(edit rng, ["narrate", "narrate", "cut", "restore"])
-    _ = say(edit tour, "{verb} {letter(script)} {rng.between(1, 11)}")
+    _ = say(edit tour, "{verb} {letter(script_at)} {rng.between(1, 11)}")
   }
 
-  follow_the_hint(edit tour, script)
-  version = copy tour.trunk[script].play
-  for verb in ["read", "cast"] { _ = say(edit tour, "{verb} {letter(script)}") }
-  paper = say(edit tour, "perform {letter(script)}")
+  follow_the_hint(edit tour, script_at)
+  version = copy tour.trunk[script_at].play
+  for verb in ["read", "cast"] { _ = say(edit tour, "{verb} {letter(script_at)}") }
+  paper = say(edit tour, "perform {letter(script_at)}")
   expect is_allowed(version) and reports_the_holes(paper, version)
 }
 
@@ -129,37 +129,42 @@ test "however I narrate, the hint is never refused, and leads to a show that kee
 fn give_at_random(
   edit tour: Tour,
   edit given: Map<(Int, Int), Text>,
-  script: Int,
+  script_at: Int,
   edit rng: random.Rng,
 ) {
   before = copy tour.trunk
   if rng.chance(0.1) {
-    _ = say(edit tour, "give {letter(script)}")
-    given.retain((key, _) => key.0 != script)
+    _ = say(edit tour, "give {letter(script_at)}")
+    given.retain((key, _) => key.0 != script_at)
   } else {
     name = prose.pick(edit rng, tour.actors()).name
-    role = rng.below(before[script].play.roles.size)
-    role_name = before[script].play.roles[role].name
-    reply = say(edit tour, "give {letter(script)} {name} {role_name}")
-    expect reply == "{name} has been given {role_name}.\n{stand_ins_in_cast(edit tour, script)}"
-    given[(script, role)] = name
+    role = rng.below(before[script_at].play.roles.size)
+    role_name = before[script_at].play.roles[role].name
+    reply = say(edit tour, "give {letter(script_at)} {name} {role_name}")
+    expect reply == "{name} has been given {role_name}.\n{stand_ins_in_cast(edit tour, script_at)}"
+    given[(script_at, role)] = name
   }
 
   for at, other in before {
-    expect tour.trunk[at].play == other.play and (at == script or tour.trunk[at] == other)
+    expect tour.trunk[at].play == other.play and (at == script_at or tour.trunk[at] == other)
   }
 }
 
 // Reads the chart as a player would. It has to have just the show's roles and actors, with a star
 // for each that was given. Returns how many given roles went to a stand-in.
-fn check_chart(chart: Str, show: Production, given: Map<(Int, Int), Text>, script: Int) -> Int {
+fn check_chart(
+  chart: Str,
+  production: Production,
+  given: Map<(Int, Int), Text>,
+  script_at: Int,
+) -> Int {
   var rows = List<Text>(), stand_ins = 0
-  for at, role in show.play.roles {
-    name = show.actors[show.actor_of[at] else continue].name
-    wanted = given.get((script, at))
+  for at, role in production.play.roles {
+    name = production.actors[production.actor_of[at] else continue].name
+    wanted = given.get((script_at, at))
     star = if wanted == name { "*" } else { "" }
     rows.push("{prose.capitalized(role.name)} {role.style.name} {role.dressing}m {name}{star}")
-    if wanted != name and show.actors.any(actor => wanted == actor.name) { stand_ins += 1 }
+    if wanted != name and production.actors.any(actor => wanted == actor.name) { stand_ins += 1 }
   }
 
   printed = chart.cut_text("\n(minutes)").0.lines()[1..].map(row => {
@@ -182,16 +187,16 @@ test "however I give roles, the hint leads to a show, which is cast as the chart
 
       drive_to_cheapest_town(edit tour)
       _ = say(edit tour, "hire")
-      script = rng.below(tour.trunk.size)
-      _ = say(edit tour, "restore {letter(script)}")
-      _ = say(edit tour, "narrate {letter(script)} {rng.between(1, 20)}")
-      follow_the_hint(edit tour, script)
+      script_at = rng.below(tour.trunk.size)
+      _ = say(edit tour, "restore {letter(script_at)}")
+      _ = say(edit tour, "narrate {letter(script_at)} {rng.between(1, 20)}")
+      follow_the_hint(edit tour, script_at)
 
-      chart = say(edit tour, "cast {letter(script)}")
+      chart = say(edit tour, "cast {letter(script_at)}")
       nights_done = tour.diary.size
-      paper = say(edit tour, "perform {letter(script)}")
+      paper = say(edit tour, "perform {letter(script_at)}")
       show = tour.diary[nights_done].show else panic("the theater was dark")
-      stand_ins += check_chart(chart, show.production, given, script)
+      stand_ins += check_chart(chart, show.production, given, script_at)
       stars += chart.count("*")
       expect paper.starts_with(chart.cut_text("time to change.\n").1 else panic("it wasn't cast"))
     }

@@ -29,7 +29,7 @@ pub fn drive_to_cheapest_town(edit tour: Tour) {
 }
 
 // Returns what `cast` says of the play's stand-ins, which is nothing if it can't be cast.
-pub fn stand_ins_in_cast(edit tour: Tour, script: Int) -> Text {
-  chart = say(edit tour, "cast {letter(script)}")
+pub fn stand_ins_in_cast(edit tour: Tour, script_at: Int) -> Text {
+  chart = say(edit tour, "cast {letter(script_at)}")
   chart.cut_text("Every role is cast, with time to change.\n").1 else ""
 }

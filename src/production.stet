@@ -185,18 +185,18 @@ pub fn Production.of(play: Play, actors: [Actor], actor_of: [Size?]) -> Producti
 
 // Whoever tells a scene is one of the company, and has the time to get into the shawl and out again
 // into the costume of any role that they act.
-pub proof fn the_narrator_is_ready(show: Production, told: Size) {
-  require told < show.play.scenes.size, show.play.scenes[told].staging is :narrated
+pub proof fn the_narrator_is_ready(production: Production, told: Size) {
+  require told < production.play.scenes.size, production.play.scenes[told].staging is :narrated
 
-  spec teller = show.actor_of[show.play.roles.size - 1]
-  claim teller is some(actor) and actor < show.actors.size
-  claim every at, scene in show.play.scenes {
+  spec teller = production.actor_of[production.play.roles.size - 1]
+  claim teller is some(actor) and actor < production.actors.size
+  claim every at, scene in production.play.scenes {
     every role in scene.roles {
-      if scene.staging is :acted and show.actor_of[role] == teller {
+      if scene.staging is :acted and production.actor_of[role] == teller {
         if at < told {
-          show.play.time_offstage(at, told) >= 2
+          production.play.time_offstage(at, told) >= 2
         } else {
-          show.play.time_offstage(told, at) >= show.play.roles[role].dressing
+          production.play.time_offstage(told, at) >= production.play.roles[role].dressing
         }
       }
     }

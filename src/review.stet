@@ -46,12 +46,12 @@ fn kept_percent(play: Play) -> Int {
   100 * kept / play.scenes.sum(scene => Int(scene.appeal))
 }
 
-fn acting_tenths(show: Production) -> Int {
+fn acting_tenths(production: Production) -> Int {
   var skill_minutes = 0, minutes = 0
-  for role, cast_as in show.actor_of {
+  for role, cast_as in production.actor_of {
     actor = cast_as else continue
-    on_stage = show.play.minutes_on_stage(role)
-    skill_minutes += on_stage * show.actors[actor].skill(show.play.roles[role].style)
+    on_stage = production.play.minutes_on_stage(role)
+    skill_minutes += on_stage * production.actors[actor].skill(production.play.roles[role].style)
     minutes += on_stage
   }
 
@@ -90,16 +90,16 @@ pub spec fn stars_due(review: Review, critic: Critic) -> Int {
 }
 
 // Somebody has to be on stage in at least one scene.
-pub fn review(show: Production, critic: Critic) -> Review {
-  claim lists_the_holes(result, show.play)
-  claim counts_the_narration(result, show.play)
+pub fn review(production: Production, critic: Critic) -> Review {
+  claim lists_the_holes(result, production.play)
+  claim counts_the_narration(result, production.play)
   claim result.stars == stars_due(result, critic)
 
-  holes = show.play.holes()
-  narrated = show.play.narrated_scenes()
-  has_ending = show.play.scenes[show.play.scenes.size - 1].staging is not :cut
-  kept = kept_percent(show.play)
-  acting = acting_tenths(show)
+  holes = production.play.holes()
+  narrated = production.play.narrated_scenes()
+  has_ending = production.play.scenes[production.play.scenes.size - 1].staging is not :cut
+  kept = kept_percent(production.play)
+  acting = acting_tenths(production)
   var points = script_points * kept / 100 + points_per_skill * acting / 10
   points -= critic.hole_penalty * holes.size + narration_penalty * narrated.size
   if not has_ending { points -= no_ending_penalty }
@@ -108,7 +108,7 @@ pub fn review(show: Production, critic: Critic) -> Review {
     holes,
     narrated,
     has_ending,
-    minutes: show.play.running_minutes(),
+    minutes: production.play.running_minutes(),
     kept_percent: kept,
     acting_tenths: acting,
     stars: stars_for(points),

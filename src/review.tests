@@ -3,8 +3,8 @@ import ./production { Actor }
 import ./samples { average_actors, haunting, role, scene, whodunit, with_cuts, with_narration }
 
 fn review_of(cuts: [Size], critic: Critic = :fair) -> Review {
-  show = casting.cast(with_cuts(haunting(), cuts), average_actors(3))
-  review(show else panic("three actors can play three roles"), critic)
+  production = casting.cast(with_cuts(haunting(), cuts), average_actors(3))
+  review(production else panic("three actors can play three roles"), critic)
 }
 
 test "a whole play is judged on its acting" {
@@ -19,7 +19,7 @@ test "a whole play is judged on its acting" {
   }
 
   hams = List.filled(3, Actor { name: "Ham", comic: 5, serious: 1 })
-  expect casting.cast(haunting(), hams) is some(show) and review(show, :fair).stars == 3
+  expect casting.cast(haunting(), hams) is some(production) and review(production, :fair).stars == 3
 }
 
 test "cutting a needed scene is worse than cutting a spare one, and more so for a savage critic" {
@@ -52,17 +52,18 @@ test "each further hole has another 12% of the house refunded, until nobody is l
 }
 
 test "each hole costs stars, and the script is marked on the appeal that remains" {
-  show = casting.cast(with_cuts(whodunit(), [0]), average_actors(1)) else panic("one role")
-  expect review(show, :kindly).holes.size == 2 and review(show, :kindly).kept_percent == 80
-  expect Critic.all.map(critic => Int(review(show, critic).stars)) == [3, 2, 1]
+  production = casting.cast(with_cuts(whodunit(), [0]), average_actors(1)) else panic("one role")
+  expect review(production, :kindly).holes.size == 2
+    and review(production, :kindly).kept_percent == 80
+  expect Critic.all.map(critic => Int(review(production, critic).stars)) == [3, 2, 1]
 }
 
 test "the acting is the average skill in each role's style, minute for minute" {
   actors = [1, 2, 5].map(serious => Actor { name: "Actor", comic: 4, serious })
-  show = Production.of(haunting(), actors, [0, 1, 2, none]) else panic("nobody doubles")
+  production = Production.of(haunting(), actors, [0, 1, 2, none]) else panic("nobody doubles")
 
   // The Ghost is on for 10 minutes, the Maid for 28 and the Knight for 12.
-  expect review(show, :fair).acting_tenths == 10 * (10 * 1 + 28 * 2 + 12 * 5) / 50
+  expect review(production, :fair).acting_tenths == 10 * (10 * 1 + 28 * 2 + 12 * 5) / 50
 }
 
 test "a cut loses the scene's own appeal" {
@@ -78,14 +79,14 @@ test "a narrated scene loses its appeal and three points more, whatever the crit
 
   scenes = List.filled_by(4, at => play.Scene { ..scene([0], 20), appeal: appeals[at] })
   told = with_narration(Play("Four", :comedy, [role("Fool", 1)], scenes), [3])
-  show = casting.cast(told, average_actors(1)) else panic("the shawl is quick")
-  verdict = review(show, each(Critic.all))
+  production = casting.cast(told, average_actors(1)) else panic("the shawl is quick")
+  verdict = review(production, each(Critic.all))
   expect verdict.kept_percent == kept and verdict.stars == stars
   expect verdict.narrated == [3] and verdict.has_ending
 }
 
 test "the Narrator counts toward the acting, as a serious role of three minutes a scene" {
   actors = [1, 2, 5].map(serious => Actor { name: "Actor", comic: 4, serious })
-  show = Production.of(with_narration(haunting(), [0, 2]), actors, [none, 0, none, 2])
-  expect show is some(made) and review(made, :fair).acting_tenths == 10 * (6 * 1 + 6 * 5) / 12
+  production = Production.of(with_narration(haunting(), [0, 2]), actors, [none, 0, none, 2])
+  expect production is some(made) and review(made, :fair).acting_tenths == 10 * (6 * 1 + 6 * 5) / 12
 }

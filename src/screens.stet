@@ -219,9 +219,9 @@ pub fn refusal(tour: Tour, why: Refusal) -> Text {
     :nobody_to_hire => "Nobody here is looking for work."
     :no_such_actor => "Nobody of that name is on the bus."
     :last_actor => "You can't fire your last actor."
-    :cannot_cast(script) =>
-      "The curtain stays down.\n{playbill.obstacle(tour.trunk[script].play, tour.company.size)}"
-        + "Cut some scenes, or try: hint {letter(script).lower_ascii()}"
+    :cannot_cast(script_at) =>
+      "The curtain stays down.\n{playbill.obstacle(tour.trunk[script_at].play, tour.company.size)}"
+        + "Cut some scenes, or try: hint {letter(script_at).lower_ascii()}"
     :cannot_afford(price) => "That costs {money(price)}, and you have {money(tour.cash)}."
   }
 

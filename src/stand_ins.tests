@@ -158,10 +158,10 @@ test "every stand-in is named each time, until the actor who was given the roles
 
 // Returns a line about this play or the company, which may well be refused. Roles go to just two
 // actors, so that they often clash.
-fn draw_line(tour: Tour, script: Int, edit rng: random.Rng) -> Text {
-  name = letter(script)
+fn draw_line(tour: Tour, script_at: Int, edit rng: random.Rng) -> Text {
+  name = letter(script_at)
   actor = prose.pick(edit rng, tour.actors().first_items(2)).name
-  role = prose.pick(edit rng, tour.trunk[script].play.roles).name
+  role = prose.pick(edit rng, tour.trunk[script_at].play.roles).name
   scene = rng.between(1, 13)
   if rng.chance(0.05) {
     return if rng.chance(0.5) { "fire {actor}" } else { "give {name}" }
@@ -190,14 +190,14 @@ test "give, cut, narrate, restore and hint end with cast's stand-ins, unless the
     // The same lines are typed in a second tour, which never keeps a gift and so has no stand-ins.
     var rng = random.new(seed), tour = summer(seed), plain = summer(seed)
     for _ in 0..80 {
-      script = rng.below(2)
-      line = draw_line(tour, script, edit rng)
+      script_at = rng.below(2)
+      line = draw_line(tour, script_at, edit rng)
       bare = say(edit plain, line)
-      _ = say(edit plain, "give {letter(script)}")
+      _ = say(edit plain, "give {letter(script_at)}")
       expect not bare.contains("don't all fit")
 
       reply = say(edit tour, line)
-      notice = stand_ins_in_cast(edit tour, script)
+      notice = stand_ins_in_cast(edit tour, script_at)
       verb = line.cut(' ').0
       if telling.has(verb) and not bare.contains("nothing was changed") {
         expect reply == "{bare}{notice}"

@@ -39,7 +39,7 @@ pub type Refusal =
   | nobody_to_hire
   | no_such_actor
   | last_actor
-  | cannot_cast(script: Size)
+  | cannot_cast(script_at: Size)
   | cannot_afford(price: Size)
 
 pub data Script { play: Play, showings: Size = 0, gifts: Gifts = Gifts() }
@@ -83,11 +83,11 @@ pub spec fn keeps_the_gifts(before: [Script], after: [Script]) -> Bool {
 }
 
 // Nothing in the trunk has changed, except perhaps who has been given this script's roles.
-pub spec fn only_recasts(before: [Script], after: [Script], script: Int) -> Bool {
-  0 <= script < before.size and after.size == before.size and every at, other in before {
+pub spec fn only_recasts(before: [Script], after: [Script], script_at: Int) -> Bool {
+  0 <= script_at < before.size and after.size == before.size and every at, other in before {
     after[at].play == other.play
       and after[at].showings == other.showings
-      and (at == script or identical(after[at].gifts, other.gifts))
+      and (at == script_at or identical(after[at].gifts, other.gifts))
   }
 }
 
@@ -95,15 +95,15 @@ pub spec fn only_recasts(before: [Script], after: [Script], script: Int) -> Bool
 pub spec fn revises(
   before: [Script],
   after: [Script],
-  script: Int,
+  script_at: Int,
   scenes: [Int],
   staging: Staging,
 ) -> Bool {
-  0 <= script < before.size
+  0 <= script_at < before.size
     and after.size == before.size
-    and is_revision(before[script].play, after[script].play, scenes, staging)
+    and is_revision(before[script_at].play, after[script_at].play, scenes, staging)
     and every at, other in before {
-      after[at].showings == other.showings and (at == script or after[at].play == other.play)
+      after[at].showings == other.showings and (at == script_at or after[at].play == other.play)
     }
 }
 
@@ -224,14 +224,14 @@ pub fn Tour.dismiss(edit self, name: Str) -> Member {
 }
 
 // Changes all of these scenes, or else none of them.
-pub fn Tour.set_staging(edit self, script: Int, scenes: [Int], staging: Staging) {
+pub fn Tour.set_staging(edit self, script_at: Int, scenes: [Int], staging: Staging) {
   claim if fails { identical(self, old self) }
-  claim if succeeds { revises(old @trunk, @trunk, script, scenes, staging) }
+  claim if succeeds { revises(old @trunk, @trunk, script_at, scenes, staging) }
   claim keeps_the_gifts(old @trunk, @trunk)
 
   // While the tour lasts, real scenes are only refused if the play would no longer be fit to show.
-  claim if fails and @phase is not :over(_) and 0 <= script < @trunk.size {
-    spec before = @trunk[script].play
+  claim if fails and @phase is not :over(_) and 0 <= script_at < @trunk.size {
+    spec before = @trunk[script_at].play
     scenes.any(scene => not 0 <= scene < before.scenes.size) or every after: Play {
       if is_revision(before, after, scenes, staging) { not is_fit_to_show(after) }
     }
@@ -241,22 +241,22 @@ pub fn Tour.set_staging(edit self, script: Int, scenes: [Int], staging: Staging)
   claim identical(self, Tour { ..old self, trunk: @trunk })
 
   @refuse_if_over()
-  var play = copy @script(script).play
+  var play = copy @script(script_at).play
   for scene in scenes {
     if not 0 <= scene < play.scenes.size { fail Refusal.no_such_scene }
     play.set_staging(scene, staging)
   }
 
   if play.flaw() is some(flaw) { fail Refusal.flawed(flaw) }
-  @trunk[script].play = play
+  @trunk[script_at].play = play
 }
 
 // The names of an actor and a role, as the game spells them.
 pub data Gift { actor: Text, role: Text }
 
-pub fn Tour.give(edit self, script: Int, actor_name: Str, role_name: Str) -> Gift {
+pub fn Tour.give(edit self, script_at: Int, actor_name: Str, role_name: Str) -> Gift {
   claim if fails { identical(self, old self) }
-  claim if succeeds { only_recasts(old @trunk, @trunk, script) }
+  claim if succeeds { only_recasts(old @trunk, @trunk, script_at) }
 
   // It's free.
   claim identical(self, Tour { ..old self, trunk: @trunk })
@@ -264,60 +264,60 @@ pub fn Tour.give(edit self, script: Int, actor_name: Str, role_name: Str) -> Gif
   // While the tour lasts, any of a play's roles can be given to anyone on the bus.
   claim succeeds
     == (@phase is not :over(_)
-      and 0 <= script < @trunk.size
+      and 0 <= script_at < @trunk.size
       and @company.any(member => member.actor.name.equals_no_case_ascii(actor_name))
-      and @trunk[script].play.roles.any(role => role.name.equals_no_case_ascii(role_name)))
+      and @trunk[script_at].play.roles.any(role => role.name.equals_no_case_ascii(role_name)))
 
   // The role that was named now belongs to the actor who was named, and no other role has moved.
   claim if succeeds {
     result.actor.equals_no_case_ascii(actor_name)
       and result.role.equals_no_case_ascii(role_name)
       and @company.any(member => member.actor.name == result.actor)
-      and any at, role in @trunk[script].play.roles {
+      and any at, role in @trunk[script_at].play.roles {
         role.name == result.role
-          and @trunk[script].gifts.recipient(at) == result.actor
+          and @trunk[script_at].gifts.recipient(at) == result.actor
           and every other: Size {
             other == at
-              or @trunk[script].gifts.recipient(other)
-                == (old @trunk)[script].gifts.recipient(other)
+              or @trunk[script_at].gifts.recipient(other)
+                == (old @trunk)[script_at].gifts.recipient(other)
           }
       }
   }
 
   @refuse_if_over()
-  roles = @script(script).play.roles
+  roles = @script(script_at).play.roles
   actor = @company[@find_member(actor_name)].actor
   found = roles.find_where(role => role.name.equals_no_case_ascii(role_name))
   at = found else fail Refusal.no_such_role
-  @trunk[script].gifts.give(at, actor.name)
+  @trunk[script_at].gifts.give(at, actor.name)
   Gift { actor: actor.name, role: roles[at].name }
 }
 
-pub fn Tour.take_back_roles(edit self, script: Int) {
+pub fn Tour.take_back_roles(edit self, script_at: Int) {
   claim if fails { identical(self, old self) }
-  claim succeeds == (@phase is not :over(_) and 0 <= script < @trunk.size)
+  claim succeeds == (@phase is not :over(_) and 0 <= script_at < @trunk.size)
   claim if succeeds {
-    only_recasts(old @trunk, @trunk, script) and @trunk[script].gifts.is_empty()
+    only_recasts(old @trunk, @trunk, script_at) and @trunk[script_at].gifts.is_empty()
   }
 
   claim identical(self, Tour { ..old self, trunk: @trunk })
 
   @refuse_if_over()
-  _ = @script(script)
-  @trunk[script].gifts = Gifts()
+  _ = @script(script_at)
+  @trunk[script_at].gifts = Gifts()
 }
 
-pub fn Tour.perform(edit self, script: Int) -> Night {
+pub fn Tour.perform(edit self, script_at: Int) -> Night {
   claim if fails { identical(self, old self) }
   claim keeps_the_cuts(old @trunk, @trunk) and keeps_the_gifts(old @trunk, @trunk)
 
   // The curtain stays down for want of a cast only if these actors have no way to play it.
   claim if fails Refusal.cannot_cast(_) {
-    0 <= script < @trunk.size and cannot_be_cast(@trunk[script].play, @company.size)
+    0 <= script_at < @trunk.size and cannot_be_cast(@trunk[script_at].play, @company.size)
   }
 
   // In a town, a play from the trunk isn't refused for any other reason.
-  claim if fails and @phase is :in_town(_) and 0 <= script < @trunk.size {
+  claim if fails and @phase is :in_town(_) and 0 <= script_at < @trunk.size {
     fails Refusal.cannot_cast(_)
   }
 
@@ -325,14 +325,14 @@ pub fn Tour.perform(edit self, script: Int) -> Night {
   // Production, it keeps the rules of casting.
   claim if succeeds {
     result.show is some(show)
-      and 0 <= script < (old @trunk).size
-      and show.production.play == (old @trunk)[script].play
+      and 0 <= script_at < (old @trunk).size
+      and show.production.play == (old @trunk)[script_at].play
       and show.production.actors == (old @company).map(member => member.actor)
   }
 
   // Its casting is the one that `cast` would have shown.
   claim if succeeds and result.show is some(show) {
-    (old self).casting_of((old @trunk)[script]) == show.production
+    (old self).casting_of((old @trunk)[script_at]) == show.production
   }
 
   // It has an acted scene, and never two narrated scenes in a row.
@@ -353,7 +353,7 @@ pub fn Tour.perform(edit self, script: Int) -> Night {
 
   // The crowd is the one that was forecast, and nobody buys a ticket who can't have a seat.
   claim if succeeds and result.show is some(show) and (old @phase) is :in_town(here) {
-    show.audience == crowd_due(old @fame, here, (old @trunk)[script])
+    show.audience == crowd_due(old @fame, here, (old @trunk)[script_at])
       and show.audience <= here.seats
   }
 
@@ -367,13 +367,13 @@ pub fn Tour.perform(edit self, script: Int) -> Night {
   // The showing counts against this play's next crowd, and against no other's.
   claim if succeeds {
     every at, before in old @trunk {
-      @trunk[at].showings == before.showings + if at == script { 1 } else { 0 }
+      @trunk[at].showings == before.showings + if at == script_at { 1 } else { 0 }
     }
   }
 
   town = @town()
-  chosen = @script(script)
-  production = @casting_of(chosen) else fail Refusal.cannot_cast(script)
+  chosen = @script(script_at)
+  production = @casting_of(chosen) else fail Refusal.cannot_cast(script_at)
   stand_ins = chosen.gifts.stand_ins(production)
   audience = @audience(town, chosen)
   verdict = review.review(production, town.critic)
@@ -381,7 +381,7 @@ pub fn Tour.perform(edit self, script: Int) -> Night {
 
   @cash += takings.total()
   @fame += fame_per_star * (verdict.stars - 3)
-  @trunk[script].showings += 1
+  @trunk[script_at].showings += 1
   for cast_as in production.actor_of {
     if cast_as is some(actor) { @company[actor].roles_played += 1 }
   }

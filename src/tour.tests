@@ -203,9 +203,9 @@ test "the Narrator counts as a role played" {
 }
 
 // Performs a play at the next town, and returns who was the Maid.
-fn maid_tonight(edit tour: Tour, script: Int) -> Text {
+fn maid_tonight(edit tour: Tour, script_at: Int) -> Text {
   if tour.phase is :on_the_road { tour.go(0) }
-  show = tour.perform(script).show else panic("the theater was dark")
+  show = tour.perform(script_at).show else panic("the theater was dark")
   show.production.actors[show.production.actor_of[1] else panic("nobody was the Maid")].name
 }
 
