@@ -4,7 +4,7 @@ import ./play { Staging }
 import ./playbill
 import ./prose { money }
 import ./screens
-import ./tour { Script, Tour, keeps_the_cuts, keeps_the_gifts, only_recasts, revises }
+import ./tour { Script, Tour, keeps_the_gifts, keeps_the_staging, only_recasts, revises }
 
 pub data Reply { text: Text, is_last: Bool = false }
 
@@ -27,7 +27,7 @@ fn revise(edit tour: Tour, script_at: Int, scenes: [Int], staging: Staging) -> T
 }
 
 // Only `cut`, `narrate` and `restore` change how a scene is staged, and only if they name it.
-spec fn cuts_as_told(command: Command, before: [Script], after: [Script]) -> Bool {
+spec fn stages_as_told(command: Command, before: [Script], after: [Script]) -> Bool {
   match command {
     :cut(script_at, scenes) => revises(before, after, script_at, scenes, :cut)
     :narrate(script_at, scenes) => revises(before, after, script_at, scenes, :narrated)
@@ -40,7 +40,7 @@ spec fn cuts_as_told(command: Command, before: [Script], after: [Script]) -> Boo
         :acted,
       )
     :restore(script_at, scenes) => revises(before, after, script_at, scenes, :acted)
-    else => keeps_the_cuts(before, after)
+    else => keeps_the_staging(before, after)
   }
 }
 
@@ -54,7 +54,7 @@ spec fn gives_as_told(command: Command, before: [Script], after: [Script]) -> Bo
 
 fn obey(edit tour: Tour, command: Command) -> Text {
   claim if fails { identical(tour, old tour) }
-  claim if succeeds { cuts_as_told(command, (old tour).trunk, tour.trunk) }
+  claim if succeeds { stages_as_told(command, (old tour).trunk, tour.trunk) }
   claim if succeeds { gives_as_told(command, (old tour).trunk, tour.trunk) }
 
   // Giving roles is free.

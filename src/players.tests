@@ -2,6 +2,7 @@
 import random
 import ./advice
 import ./casting
+import ./chance
 import ./commands
 import ./game
 import ./play { Play }
@@ -103,7 +104,7 @@ fn reckless_night(edit tour: Tour, edit rng: random.Rng) {
   drive_to_cheapest_town(edit tour)
   script_at = rng.below(tour.trunk.size)
   for _ in 0..8 {
-    verb = prose.pick(edit rng, ["narrate", "narrate", "cut", "restore"])
+    verb = chance.pick(edit rng, ["narrate", "narrate", "cut", "restore"])
     _ = say(edit tour, "{verb} {letter(script_at)} {rng.between(1, 11)}")
   }
 
@@ -137,7 +138,7 @@ fn give_at_random(
     _ = say(edit tour, "give {letter(script_at)}")
     given.retain((key, _) => key.0 != script_at)
   } else {
-    name = prose.pick(edit rng, tour.actors()).name
+    name = chance.pick(edit rng, tour.actors()).name
     role = rng.below(before[script_at].play.roles.size)
     role_name = before[script_at].play.roles[role].name
     reply = say(edit tour, "give {letter(script_at)} {name} {role_name}")

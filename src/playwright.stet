@@ -1,5 +1,6 @@
 // Writes a play by weaving a main plot, two subplots and an interlude around four leads.
 import random { Rng }
+import ./chance
 import ./play { Genre, Minutes, Play, Role, Scene, Style }
 import ./plots { Plot }
 import ./prose
@@ -83,7 +84,7 @@ fn Thread.add_next_scene(edit self, edit scenes: List<Scene>, edit rng: Rng, is_
 
 fn new_leads(edit rng: Rng, genre: Genre) -> List<Role> {
   names = rng.sample(young_names, 2)
-    + [prose.pick(edit rng, villain_names), prose.pick(edit rng, elder_names)]
+    + [chance.pick(edit rng, villain_names), chance.pick(edit rng, elder_names)]
   comic_chance = match genre {
     :comedy => 0.9
     :adventure => 0.6
@@ -121,15 +122,15 @@ fn tie_in(edit ending: Scene, subplot: Thread) {
 pub fn write(edit rng: Rng, genre: Genre) -> Play {
   var roles = new_leads(edit rng, genre)
   var words: List<Word> = [
-    Word { word: "thing", meaning: prose.pick(edit rng, things) },
-    Word { word: "place", meaning: prose.pick(edit rng, places) },
+    Word { word: "thing", meaning: chance.pick(edit rng, things) },
+    Word { word: "place", meaning: chance.pick(edit rng, places) },
   ]
 
   for at, lead in roles {
     words.push(Word { word: lead_words[at], meaning: lead.name, role: at })
   }
 
-  var main = start_thread(prose.pick(edit rng, plots.main_plots(genre)), words, edit roles)
+  var main = start_thread(chance.pick(edit rng, plots.main_plots(genre)), words, edit roles)
   var others = List<Thread>()
   for plot in rng.sample(plots.subplots, 2) + rng.sample(plots.interludes, 1) {
     others.push(start_thread(plot, words, edit roles))
@@ -161,5 +162,5 @@ pub fn write(edit rng: Rng, genre: Genre) -> Play {
   ending.needs.sort()
   ending.appeal = 5
 
-  Play(main.fill(prose.pick(edit rng, main.plot.titles)), genre, roles, scenes)
+  Play(main.fill(chance.pick(edit rng, main.plot.titles)), genre, roles, scenes)
 }

@@ -1,12 +1,7 @@
 // Helpers for putting words together, and laying them out for an 80-column terminal.
-import random { Rng }
 import unicode/wrapping
 
 const width = 79
-
-pub fn pick<T: Copy>(edit rng: Rng, choices: [T]) -> T {
-  rng.choice(choices) else panic("there's nothing to choose from")
-}
 
 pub fn capitalized(text: Str) -> Text {
   first = text.first_bytes(1)

@@ -1,10 +1,10 @@
 // All that chance decides about a summer: the actors, the towns and the plays. It's drawn before
 // the bus leaves, so a seed gives the same summer whatever the player then does.
 import random { Rng }
+import ./chance
 import ./play { Genre, Play }
 import ./playwright
 import ./production { Actor }
-import ./prose { pick }
 import ./review { Critic }
 
 pub const nights = 10
@@ -87,8 +87,8 @@ fn draw_town(edit rng: Rng, name: Str) -> Town {
     name,
     fuel: seats / 3 + rng.between(-15, 15),
     seats,
-    taste: pick(edit rng, Genre.all),
-    critic: pick(edit rng, Critic.all),
+    taste: chance.pick(edit rng, Genre.all),
+    critic: chance.pick(edit rng, Critic.all),
   }
 }
 
@@ -103,7 +103,7 @@ fn draw_roads(edit rng: Rng) -> List<List<Town>> {
     name: "the Harvest Festival",
     fuel: 40,
     seats: 300,
-    taste: pick(edit rng, Genre.all),
+    taste: chance.pick(edit rng, Genre.all),
     critic: :savage,
   }
 

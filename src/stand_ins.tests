@@ -1,5 +1,6 @@
 // Which replies name the stand-ins, when the roles that the player gave don't all fit together.
 import random
+import ./chance
 import ./playing { evening_of, say, stand_ins_in_cast, summer }
 import ./prose { letter }
 import ./tour { Tour }
@@ -160,8 +161,8 @@ test "every stand-in is named each time, until the actor who was given the roles
 // actors, so that they often clash.
 fn draw_line(tour: Tour, script_at: Int, edit rng: random.Rng) -> Text {
   name = letter(script_at)
-  actor = prose.pick(edit rng, tour.actors().first_items(2)).name
-  role = prose.pick(edit rng, tour.trunk[script_at].play.roles).name
+  actor = chance.pick(edit rng, tour.actors().first_items(2)).name
+  role = chance.pick(edit rng, tour.trunk[script_at].play.roles).name
   scene = rng.between(1, 13)
   if rng.chance(0.05) {
     return if rng.chance(0.5) { "fire {actor}" } else { "give {name}" }
@@ -171,14 +172,14 @@ fn draw_line(tour: Tour, script_at: Int, edit rng: random.Rng) -> Text {
     return "give {name} {actor} {if rng.chance(0.9) { role } else { "Yorick" }}"
   }
 
-  prose.pick<Text>(edit rng, [
+  chance.pick<Text>(edit rng, [
     "cut {name} {scene}",
     "narrate {name} {scene}",
     "restore {name} {scene}",
     "restore {name}",
     "hint {name}",
     "read {name}",
-    prose.pick(edit rng, ["look", "plays", "company"]),
+    chance.pick(edit rng, ["look", "plays", "company"]),
   ])
 }
 

@@ -72,7 +72,7 @@ pub type Tour {
   claim every play in @season.plays { is_fit_to_show(play) }
 
 // Each play is still in its place, and staged as it was. New ones may have arrived.
-pub spec fn keeps_the_cuts(before: [Script], after: [Script]) -> Bool {
+pub spec fn keeps_the_staging(before: [Script], after: [Script]) -> Bool {
   before.size <= after.size and every at, script in before { after[at].play == script.play }
 }
 
@@ -309,7 +309,7 @@ pub fn Tour.take_back_roles(edit self, script_at: Int) {
 
 pub fn Tour.perform(edit self, script_at: Int) -> Night {
   claim if fails { identical(self, old self) }
-  claim keeps_the_cuts(old @trunk, @trunk) and keeps_the_gifts(old @trunk, @trunk)
+  claim keeps_the_staging(old @trunk, @trunk) and keeps_the_gifts(old @trunk, @trunk)
 
   // The curtain stays down for want of a cast only if these actors have no way to play it.
   claim if fails Refusal.cannot_cast(_) {
@@ -392,7 +392,7 @@ pub fn Tour.perform(edit self, script_at: Int) -> Night {
 // The theater stays dark, but the company still has to be paid.
 pub fn Tour.skip(edit self) -> Night {
   claim if fails { identical(self, old self) }
-  claim keeps_the_cuts(old @trunk, @trunk) and keeps_the_gifts(old @trunk, @trunk)
+  claim keeps_the_staging(old @trunk, @trunk) and keeps_the_gifts(old @trunk, @trunk)
   claim if succeeds { @cash == old @cash - result.wages and @fame == old @fame }
 
   @end_night(@town(), none)
@@ -401,7 +401,7 @@ pub fn Tour.skip(edit self) -> Night {
 fn Tour.end_night(edit self, take town: Town, take show: Show?) -> Night {
   claim result.show == old show
   claim @cash == old @cash - result.wages and @fame == old @fame
-  claim keeps_the_cuts(old @trunk, @trunk) and keeps_the_gifts(old @trunk, @trunk)
+  claim keeps_the_staging(old @trunk, @trunk) and keeps_the_gifts(old @trunk, @trunk)
   claim every at, script in old @trunk { @trunk[at].showings == script.showings }
 
   var news = List<News>()
