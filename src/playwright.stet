@@ -1,4 +1,5 @@
 // Writes a play by weaving a main plot, two subplots and an interlude around four leads.
+// A seed has to keep its summer, so the random numbers here have to be drawn in the same order.
 import random { Rng }
 import ./chance
 import ./play { Genre, Minutes, Play, Role, Scene, Style }
@@ -59,11 +60,11 @@ fn Thread.on_stage(self, text: Str) -> List<Size> {
   @words.filter_map(each => if text.contains("${each.word}") { each.role } else { none })
 }
 
-// Whether the next beat kills somebody who has yet to come on in one of the other plots.
-fn Thread.has_to_wait(self, others: [Thread]) -> Bool {
+// Whether the next beat kills somebody who has yet to come on in one of the side plots.
+fn Thread.has_to_wait(self, sides: [Thread]) -> Bool {
   victim = @plot.beats[@placed.size].victim else return false
-  others.any(other => {
-    other.plot.beats[other.placed.size..].any(beat => beat.action.contains("${victim}"))
+  sides.any(side => {
+    side.plot.beats[side.placed.size..].any(beat => beat.action.contains("${victim}"))
   })
 }
 
@@ -101,6 +102,20 @@ fn new_leads(edit rng: Rng, genre: Genre) -> List<Role> {
   leads
 }
 
+// Returns the words that all of a play's plots share.
+fn choose_words(edit rng: Rng, leads: [Role]) -> List<Word> {
+  var words: List<Word> = [
+    Word { word: "thing", meaning: chance.pick(edit rng, things) },
+    Word { word: "place", meaning: chance.pick(edit rng, places) },
+  ]
+
+  for at, lead in leads {
+    words.push(Word { word: lead_words[at], meaning: lead.name, role: at })
+  }
+
+  words
+}
+
 // Adds the plot's own parts to the play's roles.
 fn start_thread(plot: Plot, shared_words: [Word], edit roles: List<Role>) -> Thread {
   var words = copy shared_words
@@ -112,6 +127,40 @@ fn start_thread(plot: Plot, shared_words: [Word], edit roles: List<Role>) -> Thr
   Thread { plot, words }
 }
 
+// Which plot has the next scene. A side plot is a subplot or the interlude.
+type Turn = main_plot | side_plot(at: Size)
+
+// Returns a turn for each beat. The main plot opens and closes the play, and in between the plots
+// take turns at random.
+fn deal_turns(edit rng: Rng, main: Thread, sides: [Thread]) -> List<Turn> {
+  var turns = List.filled(main.plot.beats.size - 2, Turn.main_plot)
+  for at, side in sides { turns.grow_by(side.plot.beats.size, :side_plot(at)) }
+  rng.shuffle(edit turns)
+  turns.insert(0, :main_plot)
+  turns.push(:main_plot)
+  turns
+}
+
+// Returns a scene for each turn. Nobody may come on after dying, so the main plot puts off a death,
+// and the beats that follow it, until the side plots have finished with the victim. It's owed the
+// turns that it misses, and takes them as soon as it can.
+fn weave(edit rng: Rng, turns: [Turn], edit main: Thread, edit sides: [Thread]) -> List<Scene> {
+  var scenes = List<Scene>(), main_turns_owed = 0
+  for turn in turns {
+    match turn {
+      :main_plot => main_turns_owed += 1
+      :side_plot(at) => sides[at].add_next_scene(edit scenes, edit rng, is_main: false)
+    }
+
+    while main_turns_owed > 0 and not main.has_to_wait(sides) {
+      main.add_next_scene(edit scenes, edit rng, is_main: true)
+      main_turns_owed -= 1
+    }
+  }
+
+  scenes
+}
+
 // Has the ending rely on a subplot too, which puts one more person on stage for it.
 fn tie_in(edit ending: Scene, subplot: Thread) {
   ending.action.add(" {prose.capitalized(subplot.fill(subplot.plot.payoff))}")
@@ -119,48 +168,25 @@ fn tie_in(edit ending: Scene, subplot: Thread) {
   ending.needs.extend(subplot.placed.last_items(1))
 }
 
-pub fn write(edit rng: Rng, genre: Genre) -> Play {
-  var roles = new_leads(edit rng, genre)
-  var words: List<Word> = [
-    Word { word: "thing", meaning: chance.pick(edit rng, things) },
-    Word { word: "place", meaning: chance.pick(edit rng, places) },
-  ]
-
-  for at, lead in roles {
-    words.push(Word { word: lead_words[at], meaning: lead.name, role: at })
-  }
-
-  var main = start_thread(chance.pick(edit rng, plots.main_plots(genre)), words, edit roles)
-  var others = List<Thread>()
-  for plot in rng.sample(plots.subplots, 2) + rng.sample(plots.interludes, 1) {
-    others.push(start_thread(plot, words, edit roles))
-  }
-
-  // The main plot opens and closes the play. In between, the plots take turns at random.
-  var turns: List<Size?> = List.filled(main.plot.beats.size - 2, none)
-  for at, other in others { turns.grow_by(other.plot.beats.size, at) }
-  rng.shuffle(edit turns)
-  turns.insert(0, none)
-  turns.push(none)
-
-  var scenes = List<Scene>(), main_turns_owed = 0
-  for turn in turns {
-    match turn {
-      some(at) => others[at].add_next_scene(edit scenes, edit rng, false)
-      none => main_turns_owed += 1
-    }
-
-    while main_turns_owed > 0 and not main.has_to_wait(others) {
-      main.add_next_scene(edit scenes, edit rng, true)
-      main_turns_owed -= 1
-    }
-  }
-
-  edit ending = scenes[turns.size - 1]
-  tie_in(edit ending, others[0])
-  if rng.chance(0.25) { tie_in(edit ending, others[1]) }
+// The ending pays off the first subplot, and sometimes the second. It always has the most appeal.
+fn tie_up(edit rng: Rng, edit ending: Scene, first: Thread, second: Thread) {
+  tie_in(edit ending, first)
+  if rng.chance(0.25) { tie_in(edit ending, second) }
   ending.needs.sort()
   ending.appeal = 5
+}
 
+pub fn write(edit rng: Rng, genre: Genre) -> Play {
+  var roles = new_leads(edit rng, genre)
+  words = choose_words(edit rng, roles)
+  var main = start_thread(chance.pick(edit rng, plots.main_plots(genre)), words, edit roles)
+  var sides = List<Thread>()
+  for plot in rng.sample(plots.subplots, 2) + rng.sample(plots.interludes, 1) {
+    sides.push(start_thread(plot, words, edit roles))
+  }
+
+  turns = deal_turns(edit rng, main, sides)
+  var scenes = weave(edit rng, turns, edit main, edit sides)
+  tie_up(edit rng, edit scenes[scenes.size - 1], sides[0], sides[1])
   Play(main.fill(chance.pick(edit rng, main.plot.titles)), genre, roles, scenes)
 }
