@@ -7,6 +7,9 @@ import ./tour { Show }
 
 const papers = ["Bugle", "Courier", "Gazette", "Clarion", "Examiner"]
 
+// Each line of a notice starts like this, to set it off as a clipping.
+const margin = "  | "
+
 table headlines(stars: Stars) -> [Str; 3] {
   1 => ["THE BUS LEAVES AT NINE. BE UNDER IT", "AN APOLOGY IS OWED", "THE SEATS WERE COMFORTABLE"]
   2 => ["A BRAVE ATTEMPT AT SOMETHING", "SOME ASSEMBLY REQUIRED", "IT KEPT US OUT OF THE RAIN"]
@@ -78,13 +81,13 @@ pub fn notice(show: Show, issue: Size) -> Text {
   }
 
   stars = "*".repeat(verdict.stars).pad_end(5, '.')
-  var text = "  | The {papers[issue % papers.size]}   [{stars}]   {headlines(verdict.stars)[issue % 3]}\n  |\n"
-  var body = paragraph(remarks.join(" "), "    ")
+  masthead = "The {papers[issue % papers.size]}   [{stars}]   {headlines(verdict.stars)[issue % 3]}"
+  var text = "{margin}{masthead}\n{margin.trim_end()}\n"
+  text.add(paragraph(remarks.join(" "), margin: margin))
   for at, hole in verdict.holes {
-    body.add(paragraph(complaint(play, hole, issue + at), "    Plot hole: "))
+    text.add(paragraph(complaint(play, hole, issue + at), "Plot hole: ", margin))
   }
 
-  for line in body.lines() { text.add("  | {line[4..]}\n") }
   text
 }
 

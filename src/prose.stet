@@ -28,14 +28,20 @@ pub fn scenes_named(scenes: [Size]) -> Text {
   "{if scenes.size == 1 { "scene" } else { "scenes" }} {numbers(scenes)}"
 }
 
-// Returns whole lines. The label starts the first, and the others are indented to match.
-pub fn paragraph(text: Str, label: Str = "") -> Text {
+// Returns a whole line, ruled across the screen.
+pub fn banner(title: Str) -> Text { "== {title} ".pad_end(width, '=') + "\n" }
+
+// Returns whole lines. Each starts with the margin. The label comes next on the first, and the
+// others are indented to match.
+pub fn paragraph(text: Str, label: Str = "", margin: Str = "") -> Text {
+  room = width - margin.size - label.size
   var lines = ""
-  for at, row in wrapping.at_spaces(text, F64(width - label.size), word => F64(word.size)) {
-    lines.add("{if at == 0 { Text(label) } else { " ".repeat(label.size) }}{row}\n")
+  for at, row in wrapping.at_spaces(text, F64(room), word => F64(word.size)) {
+    lines.add("{margin}{if at == 0 { Text(label) } else { " ".repeat(label.size) }}{row}\n")
   }
 
   lines
 }
 
 expect paragraph("{"x".repeat(75)} y z", "1. ") == "1. {"x".repeat(75)}\n   y z\n"
+expect paragraph("{"x".repeat(73)} y z", "1. ", "| ") == "| 1. {"x".repeat(73)}\n|    y z\n"

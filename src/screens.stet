@@ -5,7 +5,7 @@ import ./commands { Verb }
 import ./newspaper
 import ./play { blackout_minutes, narration_minutes }
 import ./playbill
-import ./prose { capitalized, letter, money, paragraph }
+import ./prose { banner, capitalized, letter, money, paragraph }
 import ./season { Recruit, Town }
 import ./tour { Ending, News, Night, Refusal, Show, Tour, score_per_fame }
 
@@ -89,9 +89,9 @@ pub fn plays(tour: Tour) -> Text {
 }
 
 fn heading(tour: Tour, place: Str) -> Text {
-  title = "== Night {tour.diary.size + 1} of {season.nights}: {place} ".pad_end(79, '=')
+  title = banner("Night {tour.diary.size + 1} of {season.nights}: {place}")
   actors = tour.company.size.with_noun("actor", "actors")
-  "{title}\n{money(tour.cash)} in the box, fame {tour.fame}, {actors} on {money(tour.wage_bill())} a night.\n"
+  "{title}{money(tour.cash)} in the box, fame {tour.fame}, {actors} on {money(tour.wage_bill())} a night.\n"
 }
 
 fn recruit_text(recruit: Recruit) -> Text {
@@ -165,7 +165,7 @@ fn ending(tour: Tour, how: Ending) -> Text {
   }
 
   score = "With {money(tour.cash)} and fame {tour.fame}, you score {tour.score().with_commas()}."
-  "{"== The end of the tour ".pad_end(79, '=')}\n{scrapbook(tour)}\n{score}\n{story}\n"
+  "{banner("The end of the tour")}{scrapbook(tour)}\n{score}\n{story}\n"
 }
 
 pub fn look(tour: Tour) -> Text {
