@@ -125,6 +125,9 @@ pub fn Play.narrated_scenes(self) -> List<Size> {
   @kept_scenes().filter(at => @scenes[at].staging is :narrated)
 }
 
+// A narrated ending is still an ending.
+pub fn Play.has_ending(self) -> Bool { @scenes[@scenes.size - 1].staging is not :cut }
+
 pub spec fn has_an_acted_scene(play: Play) -> Bool {
   any scene in play.scenes { scene.staging is :acted }
 }

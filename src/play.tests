@@ -53,6 +53,12 @@ test "a narrated scene tells its fact, and still needs its own setups" {
   expect with_narration(with_cuts(haunting(), [0]), [2]).holes() == [Hole { scene: 2, missing: 0 }]
 }
 
+test "a play has an ending unless its last scene is cut" {
+  expect haunting().has_ending() and with_cuts(haunting(), [0, 1]).has_ending()
+  expect with_narration(haunting(), [2]).has_ending()
+  expect not with_cuts(haunting(), [2]).has_ending()
+}
+
 test "a play needs an acted scene, and one between any two that are narrated" {
   var play = whodunit()
   for at in 0..play.scenes.size { play.set_staging(at, each(Staging.all)) }

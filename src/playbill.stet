@@ -30,7 +30,7 @@ pub fn summary(play: Play, actor_count: Size) -> Text {
     )
   }
 
-  if play.scenes[play.scenes.size - 1].staging is :cut { text.add("  It has no ending.\n") }
+  if not play.has_ending() { text.add("  It has no ending.\n") }
   text
 }
 

@@ -97,7 +97,7 @@ pub fn review(production: Production, critic: Critic) -> Review {
 
   holes = production.play.holes()
   narrated = production.play.narrated_scenes()
-  has_ending = production.play.scenes[production.play.scenes.size - 1].staging is not :cut
+  has_ending = production.play.has_ending()
   kept = kept_percent(production.play)
   acting = acting_tenths(production)
   var points = script_points * kept / 100 + points_per_skill * acting / 10
