@@ -303,7 +303,7 @@ pub fn Tour.take_back_roles(edit self, script_at: Int) {
   claim identical(self, Tour { ..old self, trunk: @trunk })
 
   @refuse_if_over()
-  _ = @script(script_at)
+  if not 0 <= script_at < @trunk.size { fail Refusal.no_such_play }
   @trunk[script_at].gifts = Gifts()
 }
 
