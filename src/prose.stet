@@ -37,7 +37,10 @@ pub fn paragraph(text: Str, label: Str = "", margin: Str = "") -> Text {
   room = width - margin.size - label.size
   var lines = ""
   for at, row in wrapping.at_spaces(text, F64(room), word => F64(word.size)) {
-    lines.add("{margin}{if at == 0 { Text(label) } else { " ".repeat(label.size) }}{row}\n")
+    lines.add(margin)
+    if at == 0 { lines.add(label) } else { lines.add(" ".repeat(label.size)) }
+    lines.add(row)
+    lines.push('\n')
   }
 
   lines
