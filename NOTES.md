@@ -38,7 +38,7 @@
 - A role can be given even if it needs no actor just now, or clashes with another of that actor's.
 - `give` is refused for a wrong play, then for a name that isn't on the bus, and then for an unknown
   role. Its reply names the role as the paper does.
-- A role that goes to a stand-in has no `*`. It stays given, and goes back to its actor when it fits.
+- A role that goes to a stand-in has no `*`. It stays given, and returns to its actor when it fits.
 - The sentence on stand-ins starts a new line. `cast` has it under the chart, and `perform` before
   the paper.
 - The actors that a play "needs", the cuts that the hint suggests and the reasons that it can't be

@@ -65,6 +65,23 @@ test "the first night in the README can be played as it's shown" with scenarios 
     moves = "go 1\nread a\ncast a\nhint a\ncut a 5\nperform a\n"
     output = run_command("--seed 12", input: moves).stdout
     expect output.contains("6 actors can't cover") and output.contains("\ncut a 5\n")
-    expect output.contains("Night 2 of 10")
+    expect output.contains("""
+      The Dragon's Locket has 10 of its 11 scenes, and runs 93 minutes. It needs 6
+      actors, and you have 6.
+        Plot hole: Without 5, nobody knows in 10 that an heir is missing.
+
+        | The Courier   [****.]   A SMALL COMPANY, A LARGE EVENING
+        |
+        | The Dragon's Locket played to 80 people. We missed a scene or two. The
+        | acting was superb. Edith appeared as Mirabel, the Squire and the Beggar,
+        | and should lie down.
+        | Plot hole: In scene 10, it seems that an heir is missing. Since when?
+
+      Tickets $240, less refunds $30, plus $70 in the hat: you take $280.
+      You pay $128 in wages.
+      Edith is worn out, and will leave after one more night.
+
+      == Night 2 of 10
+      """)
   })
 }
