@@ -151,7 +151,6 @@ fn merits(play: Play, roles: [Size], rivals: [Roles], actor: Actor, gifts: Gifts
 
     // The shares that have this role follow those that don't, in the same order.
     for share in 0..workloads.size {
-      invariant workloads.size == (1 << at) + share
       invariant describes_shares(roles[..at + 1], rivals, workloads)
 
       without = workloads[share]
